@@ -1,0 +1,14 @@
+# Notes
+
+## Open questions about the spec
+- **Which format?** The spec names none, so the package has its own, laid out for decoding speed. It doesn't read or write LZ4 or Snappy.
+- **Should a block carry a checksum?** The spec asks for none, and one would slow decoding, so there's none. A damaged block that still keeps the format's rules decodes to the wrong bytes.
+
+## Rules that must always hold
+1. Every block decodes to the bytes that I compressed, even where a copy overlaps itself.
+2. A block is never larger than the advertised worst case. If it wouldn't shrink, it's stored plain.
+3. A copy that reaches before the start of the output, or past its end, is refused.
+4. No block, however damaged or hostile, can crash or hang my program.
+5. Decoding never hands me what my buffer held before, and leaves the rest of my buffer alone.
+6. Neither direction allocates.
+7. Data that won't shrink is passed over quickly, and repeats that come after it are still found.
