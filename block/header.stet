@@ -1,0 +1,54 @@
+// Reads and writes the header that starts each block. FORMAT.md has its layout.
+
+import ./damage { Damaged }
+
+const max_width = 7
+
+// How many bytes each of a header's numbers takes.
+type Width = Int where 0 <= it <= max_width
+
+pub const max_plain_size = 1 + max_width
+
+// Where the parts of a block are.
+pub data Header { original_size: Size, body_start: Size, block_size: Size }
+  where body_start <= block_size
+
+// Reads the header of the block that the bytes start with, and checks that the whole block is
+// there.
+pub fn read(bytes: [u8]) -> Header fails Damaged {
+  claim if succeeds { 1 <= result.block_size <= bytes.size }
+  claim if succeeds {
+    result.block_size - result.body_start == result.original_size
+  }
+
+  tag = bytes.first() else fail :truncated
+  width = Width.of(tag) else fail :bad_header
+  body_start = 1 + width
+  if body_start > bytes.size { fail :truncated }
+
+  original_size = read_number(bytes, 1, width)
+  block_size = body_start + original_size
+  if block_size > bytes.size { fail :truncated }
+  Header { original_size, body_start, block_size }
+}
+
+// Writes a plain block's header, and returns its size.
+pub fn write_plain(edit output: [u8], original_size: Size) -> Size {
+  require output.size >= max_plain_size, original_size < 1 << (8 * max_width)
+  claim 1 <= result <= max_plain_size
+
+  width = width_of(original_size)
+  output[0] = u8(width)
+  write_number(edit output, 1, width, original_size)
+  1 + width
+}
+
+inline fn width_of(original_size: Size) -> Width { (u64(original_size).bit_width() + 7) / 8 }
+
+inline fn read_number(bytes: [u8], at: Size, width: Width) -> Size {
+  Int(bytes[at..at + width].load_le64_padded())
+}
+
+inline fn write_number(edit output: [u8], at: Size, width: Width, number: Size) {
+  for i in 0..width { output[at + i] = u8.wrap(number >> (8 * i)) }
+}

@@ -1,0 +1,49 @@
+fn compressed(input: [u8]) -> List<u8> {
+  var block = List.filled(max_compressed_size(input.size), u8(0xee))
+  block.truncate(compress(input, edit block))
+  block
+}
+
+// Decodes into a used buffer, and expects what follows the result to be left as it was.
+fn decompressed(block: [u8], room: Size) -> List<u8> {
+  var output = List.filled(room, u8(0xee))
+  size = decompress(block, edit output)
+  expect output[size..].all(byte => byte == 0xee)
+  output.truncate(size)
+  output
+}
+
+test "a plain block, worked by hand" {
+  expect compressed("abc") == [1, 3, 'a', 'b', 'c']
+  expect compressed("") == [0]
+  expect decompressed([1, 3, 'a', 'b', 'c'], 100) == "abc".bytes
+  expect decompressed([0], 0).is_empty()
+}
+
+test "any bytes come back as they were" (input: List<u8>, spare: u8) {
+  block = compressed(input)
+  expect block.size <= input.size + 8
+  expect decompressed(block, input.size + spare) == input
+}
+
+test "a buffer that's too small is refused, and left as it was" {
+  var short = [u8(7); 10]
+  expect compress("abc", edit short) fails OutputTooSmall { needed: 11 }
+  expect decompress(compressed("eleven long"), edit short) fails OutputTooSmall { needed: 11 }
+  expect short == [u8(7); 10]
+}
+
+test "a block that's cut short, or has more after it, is refused" {
+  block = compressed("a few plain words")
+  for size in 0..block.size {
+    expect decompressed(block[..size], 100) fails Damaged.truncated
+  }
+
+  expect decompressed(block + [0], 100) fails Damaged.trailing_bytes
+}
+
+test "an unknown first byte is refused" {
+  for tag in 8..=255 {
+    expect decompressed([u8(tag), 0, 0, 0], 100) fails Damaged.bad_header
+  }
+}
