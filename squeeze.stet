@@ -4,6 +4,7 @@
 pub module
 
 import ./block/damage
+import ./block/decoder
 import ./block/header
 
 // Why a block was refused.
@@ -33,12 +34,15 @@ pub fn compress(input: [u8], edit output: [u8]) -> Size fails OutputTooSmall {
 
 // Writes the block's original bytes at the start of `output`, and returns how many there are. The
 // rest of `output` is left alone.
+//
+// If the block is damaged, as much of `output` as the block says it needs may have been written.
 pub fn decompress(block: [u8], edit output: [u8]) -> Size fails Damaged | OutputTooSmall {
   parts = header.read(block)
   if parts.block_size < block.size { fail Damaged.trailing_bytes }
   size = parts.original_size
   if output.size < size { fail OutputTooSmall { needed: size } }
 
-  output[..size].copy_from(block[parts.body_start..])
+  literals = block[parts.literals_start..parts.records_start]
+  decoder.unpack(literals, block[parts.records_start..], edit output[..size])
   size
 }

@@ -1,17 +1,4 @@
-fn compressed(input: [u8]) -> List<u8> {
-  var block = List.filled(max_compressed_size(input.size), u8(0xee))
-  block.truncate(compress(input, edit block))
-  block
-}
-
-// Decodes into a used buffer, and expects what follows the result to be left as it was.
-fn decompressed(block: [u8], room: Size) -> List<u8> {
-  var output = List.filled(room, u8(0xee))
-  size = decompress(block, edit output)
-  expect output[size..].all(byte => byte == 0xee)
-  output.truncate(size)
-  output
-}
+import ./tests/helpers { compressed, decompressed }
 
 test "a plain block, worked by hand" {
   expect compressed("abc") == [1, 3, 'a', 'b', 'c']
@@ -43,7 +30,9 @@ test "a block that's cut short, or has more after it, is refused" {
 }
 
 test "an unknown first byte is refused" {
-  for tag in 8..=255 {
+  for tag in 0..=255 {
+    if tag is 0x00..=0x07 | 0x80..=0x87 { continue }
+
     expect decompressed([u8(tag), 0, 0, 0], 100) fails Damaged.bad_header
   }
 }

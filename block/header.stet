@@ -1,7 +1,9 @@
 // Reads and writes the header that starts each block. FORMAT.md has its layout.
 
 import ./damage { Damaged }
+import ./record
 
+const packed_flag: u8 = 0x80
 const max_width = 7
 
 // How many bytes each of a header's numbers takes.
@@ -9,27 +11,28 @@ type Width = Int where 0 <= it <= max_width
 
 pub const max_plain_size = 1 + max_width
 
-// Where the parts of a block are.
-pub data Header { original_size: Size, body_start: Size, block_size: Size }
-  where body_start <= block_size
+// Where the parts of a block are. A plain block is all literals, and has no records.
+pub data Header { original_size: Size, literals_start: Size, records_start: Size, block_size: Size }
+  where literals_start <= records_start <= block_size
 
 // Reads the header of the block that the bytes start with, and checks that the whole block is
 // there.
 pub fn read(bytes: [u8]) -> Header fails Damaged {
   claim if succeeds { 1 <= result.block_size <= bytes.size }
-  claim if succeeds {
-    result.block_size - result.body_start == result.original_size
-  }
 
   tag = bytes.first() else fail :truncated
-  width = Width.of(tag) else fail :bad_header
-  body_start = 1 + width
-  if body_start > bytes.size { fail :truncated }
+  is_packed = tag & packed_flag != 0
+  width = Width.of(tag & ~packed_flag) else fail :bad_header
+  literals_start = 1 + if is_packed { 3 * width } else { width }
+  if literals_start > bytes.size { fail :truncated }
 
   original_size = read_number(bytes, 1, width)
-  block_size = body_start + original_size
+  literals_size = if is_packed { read_number(bytes, 1 + width, width) } else { original_size }
+  record_count = if is_packed { read_number(bytes, 1 + 2 * width, width) } else { 0 }
+  records_start = literals_start + literals_size
+  block_size = records_start + record.size * record_count
   if block_size > bytes.size { fail :truncated }
-  Header { original_size, body_start, block_size }
+  Header { original_size, literals_start, records_start, block_size }
 }
 
 // Writes a plain block's header, and returns its size.

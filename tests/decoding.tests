@@ -1,0 +1,133 @@
+// Gives the decoder blocks that the compressor didn't write.
+
+import squeeze { Damaged }
+import ./helpers { decompressed, noise }
+import ./model { Step, packed_block }
+
+// Expects the decoder to refuse what the model refuses, and otherwise to give the model's bytes.
+fn expect_as_modeled(block: [u8], room: Size) {
+  var output: List<u8>? = none
+  { output = decompressed(block, room) } catch _ {}
+  expect output == model.decode(block, room)
+}
+
+test "the packed block in FORMAT.md" {
+  block: List<u8> = [0x81, 0x10, 4, 1, 'a', 'b', 'c', '!', 0x83, 2, 0]
+  expect decompressed(block, 20) == "abcabcabcabcabc!".bytes
+  expect packed_block(16, [Step { run: "abc".bytes, size: 12, distance: 3 }], "!", 1) == block
+}
+
+test "long lengths and two records, worked by hand" {
+  // A run of 15 + 1, a copy of 19 + 129 from 1 back, a run of 1, and a copy of 4 from 165 back.
+  literals = concat([[u8(1)], "0123456789abcdef", [u8(0x81), 1], "!"])
+  block = concat([[u8(0x81), 169, 20, 2], literals, [u8(0x01), 164, 0, 0xff, 0, 0]])
+  expect decompressed(block, 169) == "0123456789abcdef{"f".repeat(148)}!0123".bytes
+}
+
+test "a copy repeats its pattern, at every small distance and size" {
+  // With no tail the copy ends the output, and with a long one there's room to write past it.
+  tail = noise(each(0, 100), seed: 2)
+  for distance in 1..=70 {
+    run = noise(distance)
+    for size in 4..=70 {
+      expected = List.filled_by(distance + size, i => run[i % distance]) + tail
+      block = packed_block(expected.size, [Step { run, size, distance }], tail)
+      expect decompressed(block, expected.size) == expected
+    }
+  }
+}
+
+test "a copy can reach the first byte, and no further" {
+  run = noise(each(0, 1, 4, 14, 15, 100, 65_535))
+  size = each(4, 18, 19, 200)
+  tail = noise(each(0, 100), seed: 2)
+  total = run.size + size + tail.size
+  too_far = packed_block(total, [Step { run, size, distance: run.size + 1 }], tail)
+  expect decompressed(too_far, total) fails Damaged.copy_before_start
+  if run.is_empty() { return }
+
+  block = packed_block(total, [Step { run, size, distance: run.size }], tail)
+  expect decompressed(block, total)[run.size] == run[0]
+}
+
+test "a copy can reach the last byte, and no further, even if the buffer has room" {
+  run = noise(each(1, 14, 15, 100))
+  size = each(4, 18, 19, 64, 65, 200)
+  steps = [Step { run, size, distance: each(1, run.size) }]
+  total = run.size + size
+  expect decompressed(packed_block(total, steps, ""), 1000).size == total
+  expect decompressed(packed_block(total - 1, steps, ""), 1000) fails Damaged.copy_past_end
+}
+
+test "an enormous length is refused at once" {
+  copy_of = each(1 << 32, (1 << 56) + 19)
+  block = packed_block(100, [Step { run: ['a'], size: copy_of, distance: 1 }], "")
+  expect decompressed(block, 100) fails Damaged.copy_past_end
+
+  beyond = packed_block(100, [Step { run: ['a'], size: (1 << 56) + 20, distance: 1 }], "")
+  expect decompressed(beyond, 100) fails Damaged.bad_length
+  expect decompressed([0x81, 100, 1, 1, 0x80, 0x0f, 0, 0], 100) fails Damaged.bad_length
+  expect decompressed([0x87].map(u8) + List.filled(21, u8(0xff)), 100) fails Damaged.truncated
+}
+
+test "the literals have to fill the output exactly" {
+  steps = [Step { run: "ab".bytes, size: 4, distance: 2 }]
+  expect decompressed(packed_block(7, steps, "c"), 9) == "abababc".bytes
+  for size in [1, 6, 8] {
+    expect decompressed(packed_block(size, steps, "c"), 9) fails Damaged.bad_literals
+  }
+
+  // The record asks for two literals, and there's one.
+  expect decompressed([0x81, 6, 1, 1, 'a', 0x02, 0, 0], 9) fails Damaged.bad_literals
+}
+
+test "a packed block that's cut short anywhere is refused" {
+  block = packed_block(61, [Step { run: noise(20), size: 40, distance: 7 }], "!")
+  for size in 0..block.size {
+    expect decompressed(block[..size], 100) fails Damaged.truncated
+  }
+
+  expect decompressed(block + [0], 100) fails Damaged.trailing_bytes
+}
+
+// Lengths on both sides of the long code, and distances that are both near and far.
+type Length = Int where 0 <= it <= 80
+data Draft { run: Length, size: Length, distance: u8 }
+
+// Returns a sound block, with the size of its output.
+fn drafted_block(drafts: [Draft], tail: Length) -> (List<u8>, Int) {
+  var steps = [Step { run: noise(1), size: 4, distance: 1 }].list(), total = 5
+  for i, draft in drafts {
+    total += draft.run
+    distance = 1 + Int(draft.distance) % total
+    steps.push(Step { run: noise(draft.run, seed: i), size: 4 + draft.size, distance })
+    total += 4 + draft.size
+  }
+
+  (packed_block(total + tail, steps, noise(tail)), total + tail)
+}
+
+test "a sound block decodes as the model says" (drafts: List<Draft>, tail: Length, spare: u8) {
+  (block, size) = drafted_block(drafts, tail)
+  expect some(decompressed(block, size + spare)) == model.decode(block, size)
+}
+
+test "a damaged block is treated as the model says" (drafts: List<Draft>, at: u16, byte: u8) {
+  (sound, size) = drafted_block(drafts, 20)
+  var block = sound
+  block[block.size - 1 - Int(at) % block.size] = byte
+  expect_as_modeled(block, size + 100)
+}
+
+test "each bit of a block is flipped in turn" {
+  drafts =
+    List.filled_by(12, i => Draft { run: i * 5 % 18, size: i * 7 % 23, distance: u8(i * 19) })
+  (sound, size) = drafted_block(drafts, 30)
+  for bit in 0..8 * sound.size {
+    var block = copy sound
+    block[bit / 8] ^= u8(1) << (bit % 8)
+    expect_as_modeled(block, size + 100)
+  }
+}
+
+test "any bytes are treated as the model says" (block: List<u8>) { expect_as_modeled(block, 300) }
