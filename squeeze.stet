@@ -5,6 +5,7 @@ pub module
 
 import ./block/damage
 import ./block/decoder
+import ./block/encoder
 import ./block/header
 
 // Why a block was refused.
@@ -23,9 +24,19 @@ pub fn max_compressed_size(input_size: Size) -> Int { input_size + header.max_pl
 // Writes the input as one block at the start of `output`, and returns the block's size.
 //
 // `output` has to hold `max_compressed_size(input.size)` bytes, however well the input shrinks.
+// Those that the block doesn't take may be used as scratch space. The rest are left alone.
 pub fn compress(input: [u8], edit output: [u8]) -> Size fails OutputTooSmall {
   needed = max_compressed_size(input.size)
   if output.size < needed { fail OutputTooSmall { needed } }
+
+  // A packed block has to be at least a byte smaller than the input, so that's all the room it
+  // gets.
+  body_start = header.packed_size(input.size)
+  if body_start < input.size
+      and encoder.pack(input, edit output[body_start..input.size - 1]) is some(body) {
+    header.write_packed(edit output, input.size, body)
+    return body_start + body.size()
+  }
 
   start = header.write_plain(edit output, input.size)
   output[start..start + input.size].copy_from(input)

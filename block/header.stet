@@ -2,6 +2,7 @@
 
 import ./damage { Damaged }
 import ./record
+import ./writer { Body }
 
 const packed_flag: u8 = 0x80
 const max_width = 7
@@ -44,6 +45,24 @@ pub fn write_plain(edit output: [u8], original_size: Size) -> Size {
   output[0] = u8(width)
   write_number(edit output, 1, width, original_size)
   1 + width
+}
+
+pub fn packed_size(original_size: Size) -> Size {
+  require original_size < 1 << (8 * max_width)
+
+  1 + 3 * width_of(original_size)
+}
+
+// Writes a packed block's header. The body is smaller than the original, so its numbers fit too.
+pub fn write_packed(edit output: [u8], original_size: Size, body: Body) {
+  require original_size < 1 << (8 * max_width), output.size >= packed_size(original_size)
+  require body.size() < original_size
+
+  width = width_of(original_size)
+  output[0] = packed_flag | u8(width)
+  write_number(edit output, 1, width, original_size)
+  write_number(edit output, 1 + width, width, body.literals_size)
+  write_number(edit output, 1 + 2 * width, width, body.record_count)
 }
 
 inline fn width_of(original_size: Size) -> Width { (u64(original_size).bit_width() + 7) / 8 }

@@ -18,3 +18,8 @@ pub inline fn load(bytes: [u8], at: Size) -> Record {
   token = Int(bytes[at])
   Record { run_code: token & 15, copy_code: token >> 4, distance: Int(bytes.load_le16(at + 1)) + 1 }
 }
+
+pub inline fn store(edit bytes: [u8], at: Size, record: Record) {
+  bytes[at] = u8(record.run_code + 16 * record.copy_code)
+  bytes.store_le16(at + 1, u16(record.distance - 1))
+}

@@ -5,9 +5,13 @@ import squeeze
 
 const stale: u8 = 0xee
 
+// Also expects what follows the worst-case size to be left as it was.
 pub fn compressed(input: [u8]) -> List<u8> {
-  var block = List.filled(squeeze.max_compressed_size(input.size), stale)
-  block.truncate(squeeze.compress(input, edit block))
+  worst = squeeze.max_compressed_size(input.size)
+  var block = List.filled(worst + 40, stale)
+  size = squeeze.compress(input, edit block)
+  expect block[worst..].all(byte => byte == stale)
+  block.truncate(size)
   block
 }
 

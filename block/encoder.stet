@@ -1,0 +1,76 @@
+// Finds an input's repeats, with one probe of a small hash table at each position that it visits.
+
+import ./record { Distance, min_copy_size }
+import ./writer { Body, Gap, Repeat }
+
+// The table takes 16 KiB of stack, so it stays in the first-level cache.
+const table_bits = 13
+
+// Hashing more bytes than the shortest copy has favors long repeats. That makes fewer records,
+// which speeds up both directions.
+const hashed_bytes = 6
+
+// A probe reads a whole word, so none is made in the last seven bytes.
+const word_size = 8
+
+// Writes the input's literals and records at the start of `body`. Returns none if they don't fit.
+pub fn pack(input: [u8], edit body: [u8]) -> Body? {
+  claim if result is some(done) { done.size() <= body.size }
+
+  // Each slot has the low 16 bits of a position that has been passed. At first that's position 0.
+  var table = [u16(0); 1 << table_bits]
+  var gap = Gap { start: 0, end: body.size }
+  var run_start: Size = 0, at: Size = 1
+  while at + word_size <= input.size {
+    word = input.load_le64(at)
+    distance = distance_to(replace(edit table[slot_for(word)], u16.wrap(at)), at)
+    if input.load_le32(at - distance) != u32.wrap(word) {
+      at += 1
+      continue
+    }
+
+    repeat = Repeat {
+      start: repeat_start(input, at, distance, run_start),
+      end: repeat_end(input, at + min_copy_size, distance),
+      distance,
+    }
+
+    gap = try writer.add(input, run_start, repeat, edit body, gap)
+    run_start = repeat.end
+    at = repeat.end
+
+    // The positions inside a repeat aren't visited. Noting one near its end finds more repeats.
+    if at + word_size <= input.size { table[slot_for(input.load_le64(at - 2))] = u16.wrap(at - 2) }
+  }
+
+  writer.finish(input[run_start..], edit body, gap)
+}
+
+// Multiplies by 2^64 over the golden ratio, which spreads the bytes over the top bits.
+inline fn slot_for(word: u64) -> Size {
+  Int(((word <<% (64 - 8 * hashed_bytes)) *% 0x9e37_79b9_7f4a_7c15) >> (64 - table_bits))
+}
+
+// How far it is back to the nearest position with these low bits. If the slot is too old for a copy
+// to reach, that's some other position, which is as safe to compare with as a hash collision is.
+inline fn distance_to(low_bits: u16, at: Size) -> Distance { Int(u16.wrap(at - 1) -% low_bits) + 1 }
+
+// Follows a repeat backward from `from`, but not into what has been written already.
+inline fn repeat_start(input: [u8], from: Size, distance: Distance, run_start: Size) -> Size {
+  var at: Size = from
+  while at > run_start and at > distance and input[at - 1] == input[at - 1 - distance] { at -= 1 }
+  at
+}
+
+// Follows a repeat forward from `from`, a word at a time.
+inline fn repeat_end(input: [u8], from: Size, distance: Distance) -> Size {
+  var at: Size = from
+  while at + word_size <= input.size {
+    difference = input.load_le64(at) ^ input.load_le64(at - distance)
+    if difference != 0 { return at + difference.trailing_zeros() / 8 }
+    at += word_size
+  }
+
+  while at < input.size and input[at] == input[at - distance] { at += 1 }
+  at
+}

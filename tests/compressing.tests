@@ -1,0 +1,106 @@
+// Checks the compressor's blocks against both the decoder and the model.
+
+import random
+import squeeze
+import ./helpers { compressed, decompressed, noise }
+import ./model { Step, packed_block }
+
+fn is_plain(block: [u8]) -> Bool { block[0] < 0x80 }
+
+// Expects all that holds of any input's block, and returns the block.
+fn checked_block(input: [u8]) -> List<u8> {
+  block = compressed(input)
+  expect block.size <= input.size + 8
+  expect if is_plain(block) { block.ends_with(input) } else { block.size < input.size }
+  expect decompressed(block, input.size) == input
+  expect model.decode(block, input.size) == some(input.list())
+  block
+}
+
+test "the packed block in FORMAT.md" {
+  expect checked_block("abcabcabcabcabc!") == [0x81, 0x10, 4, 1, 'a', 'b', 'c', '!', 0x83, 2, 0]
+}
+
+test "a block is packed only if that saves a byte" {
+  // Packed, these take a header of four bytes, their different letters and a record.
+  expect checked_block("abcdeabcdeabc").size == 12
+  expect is_plain(checked_block("abcdeabcdeab!"))
+  expect is_plain(checked_block("abcdefghabcdefg!"))
+  expect checked_block("abcdefghabcdefgh").size == 15
+}
+
+test "noise is stored plain, on both sides of each header size" {
+  for (size, header_size) in [(1, 2), (255, 2), (256, 3), (65_535, 3), (65_536, 4)] {
+    block = checked_block(noise(size))
+    expect is_plain(block) and block.size == size + header_size
+  }
+}
+
+test "a run of one byte is a single copy, however long it is" {
+  size = each(256, 65_535)
+  steps = [Step { run: [0], size: size - 1, distance: 1 }]
+  expect checked_block(List.filled(size, u8(0))) == packed_block(size, steps, "", width: 2)
+}
+
+test "every short input of a repeated pattern" {
+  pattern = noise(each(1..=20))
+  for size in 0..=120 {
+    block = checked_block(List.filled_by(size, i => pattern[i % pattern.size]))
+    if size >= pattern.size + 12 { expect not is_plain(block) }
+  }
+}
+
+test "a repeat that barely pays, before or after noise of every size" {
+  repeat = List.filled(each(9, 12, 24), u8(0))
+  for size in 0..=300 {
+    _ = checked_block(noise(size) + repeat)
+    _ = checked_block(repeat + noise(size))
+  }
+}
+
+test "a repeat is found up to 65,536 bytes back, and no further" {
+  distance = each(65_535, 65_536, 65_537)
+  phrase = noise(60)
+  block = checked_block(phrase + List.filled(distance - phrase.size, u8(0)) + phrase)
+  expect block.find_all_bytes(phrase).size == if distance <= 65_536 { 1 } else { 2 }
+}
+
+type Piece = fresh(size: u8, seed: u8) | run(size: u8, byte: u8) | again(size: u8, back: u16)
+
+fn joined(pieces: [Piece]) -> List<u8> {
+  var input = noise(1)
+  for piece in pieces {
+    match piece {
+      :fresh(size, seed) => input.extend(noise(size, seed))
+      :run(size, byte) => input.grow_by(size, byte)
+      :again(size, back) => {
+        distance = 1 + Int(back) % input.size
+        for _ in 0..size { input.push(input[input.size - distance]) }
+      }
+    }
+  }
+
+  input
+}
+
+test "any mix of noise, runs and repeats" (pieces: List<Piece>) {
+  _ = checked_block(joined(pieces))
+}
+
+test "any text of two letters" (letters: List<Bool>) {
+  _ = checked_block(letters.map(is_a => if is_a { u8('a') } else { u8('b') }))
+}
+
+test "an input that outlasts the table's 16-bit positions several times" {
+  var rng = random.new(7), input = List<u8>()
+  words = List.filled_by(300, i => noise(3 + i % 30, seed: i))
+  while input.size < 200_000 { input.extend(words[rng.below(words.size)]) }
+  expect checked_block(input).size < input.size / 3
+}
+
+test "a block depends only on its input, and not on what the buffer held" (pieces: List<Piece>) {
+  input = joined(pieces)
+  var block = noise(squeeze.max_compressed_size(input.size), seed: 3)
+  block.truncate(squeeze.compress(input, edit block))
+  expect block == compressed(input)
+}
