@@ -1,0 +1,68 @@
+// Times the package on the files that it's given, cut into blocks of several sizes.
+
+import io
+import squeeze
+
+const block_sizes = [256, 4096, 65_536, 4_194_304]
+const rounds = 20
+
+data Measurement { ratio: F64, compressing: Duration, decompressing: Duration }
+
+fn main() -> u8 {
+  if Env.args().is_empty() { return io.report(2, "usage: bench FILE...") }
+
+  for name in Env.args() {
+    input = io.read("{name}")
+    if input.is_empty() { return io.report(1, "bench: {name} is empty") }
+
+    Console.print("{name}\n    block   ratio   compress MB/s   decompress MB/s")
+    for block_size in block_sizes {
+      result = measure(input, block_size)
+      Console.print(
+        "{block_size}".pad_start(9)
+          + result.ratio.to_fixed(2).pad_start(8)
+          + speed(input.size, result.compressing).pad_start(16)
+          + speed(input.size, result.decompressing).pad_start(18)
+      )
+    }
+  }
+
+  0
+}
+
+fn measure(input: [u8], block_size: Size) -> Measurement {
+  pieces = input.chunks(block_size).list()
+  var blocks = List.filled(pieces.sum(piece => squeeze.max_compressed_size(piece.size)), u8(0))
+  var starts = List.filled(pieces.size + 1, 0), output = List.filled(input.size, u8(0))
+
+  compressing = best_time(() => {
+    for i, piece in pieces {
+      starts[i + 1] = starts[i] + squeeze.compress(piece, edit blocks[starts[i]..])
+    }
+  })
+
+  decompressing = best_time(() => {
+    for i in 0..pieces.size {
+      _ = squeeze.decompress(blocks[starts[i]..starts[i + 1]], edit output[i * block_size..])
+    }
+  })
+
+  if output != input { panic("the blocks didn't decode to the input") }
+  Measurement { ratio: F64(input.size) / F64(starts[pieces.size]), compressing, decompressing }
+}
+
+// The fastest round is the one that the machine's other work disturbed least.
+fn best_time<E>(work: fn() fails E) -> Duration fails E {
+  var best = 1h
+  for _ in 0..rounds {
+    start = Clock.monotonic()
+    work()
+    best = min(best, Clock.monotonic() - start)
+  }
+
+  best
+}
+
+fn speed(size: Size, time: Duration) -> Text {
+  (F64(size) / time.float_seconds() / 1e6).to_fixed(0)
+}
