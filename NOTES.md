@@ -12,3 +12,8 @@
 5. Decoding never hands me what my buffer held before, and leaves the rest of my buffer alone.
 6. Neither direction allocates.
 7. Data that won't shrink is passed over quickly, and repeats that come after it are still found.
+
+## Other rules
+- The stride starts at 1 byte and grows by 1 after every 64 misses. Past 64 bytes it drops to 32 and grows again, and any repeat sets it back to 1.
+- A repeat of under 6 bytes is seldom found, and none is looked for in an input's last 7 bytes.
+- The same input always gives the same block.

@@ -1,5 +1,6 @@
 // Finds an input's repeats, with one probe of a small hash table at each position that it visits.
 
+import ./pace { Pace }
 import ./record { Distance, min_copy_size }
 import ./writer { Body, Gap, Repeat }
 
@@ -20,12 +21,13 @@ pub fn pack(input: [u8], edit body: [u8]) -> Body? {
   // Each slot has the low 16 bits of a position that has been passed. At first that's position 0.
   var table = [u16(0); 1 << table_bits]
   var gap = Gap { start: 0, end: body.size }
-  var run_start: Size = 0, at: Size = 1
+  var run_start: Size = 0, at: Size = 1, speed: Pace = pace.slowest
   while at + word_size <= input.size {
     word = input.load_le64(at)
     distance = distance_to(replace(edit table[slot_for(word)], u16.wrap(at)), at)
     if input.load_le32(at - distance) != u32.wrap(word) {
-      at += 1
+      at += pace.stride(speed)
+      speed = pace.after_miss(speed)
       continue
     }
 
@@ -38,6 +40,7 @@ pub fn pack(input: [u8], edit body: [u8]) -> Body? {
     gap = try writer.add(input, run_start, repeat, edit body, gap)
     run_start = repeat.end
     at = repeat.end
+    speed = pace.slowest
 
     // The positions inside a repeat aren't visited. Noting one near its end finds more repeats.
     if at + word_size <= input.size { table[slot_for(input.load_le64(at - 2))] = u16.wrap(at - 2) }

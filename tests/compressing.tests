@@ -91,10 +91,16 @@ test "any text of two letters" (letters: List<Bool>) {
   _ = checked_block(letters.map(is_a => if is_a { u8('a') } else { u8('b') }))
 }
 
+// Words from a small vocabulary, in no order.
+fn prose(size: Size) -> List<u8> {
+  var rng = random.new(7), text = List<u8>()
+  words = List.filled_by(300, i => noise(3 + i % 30, seed: 100 + i))
+  while text.size < size { text.extend(words[rng.below(words.size)]) }
+  text
+}
+
 test "an input that outlasts the table's 16-bit positions several times" {
-  var rng = random.new(7), input = List<u8>()
-  words = List.filled_by(300, i => noise(3 + i % 30, seed: i))
-  while input.size < 200_000 { input.extend(words[rng.below(words.size)]) }
+  input = prose(200_000)
   expect checked_block(input).size < input.size / 3
 }
 
@@ -103,4 +109,33 @@ test "a block depends only on its input, and not on what the buffer held" (piece
   var block = noise(squeeze.max_compressed_size(input.size), seed: 3)
   block.truncate(squeeze.compress(input, edit block))
   expect block == compressed(input)
+}
+
+// Whether the compressor finds a short repeat that comes after these bytes. The zeros at the end
+// make sure that the block is packed.
+fn finds_short_repeat(before: [u8]) -> Bool {
+  phrase = noise(9, seed: 2)
+  block = compressed(before + phrase + phrase + noise(20, seed: 3) + List.filled(1000, u8(0)))
+  expect not is_plain(block)
+  block.find_all_bytes(phrase).size == 1
+}
+
+test "after many misses it strides past a short repeat, and after a match it finds one again" {
+  expect finds_short_repeat(noise(20))
+  expect not finds_short_repeat(noise(20_000))
+  expect finds_short_repeat(noise(20_000) + List.filled(200, u8(1)))
+}
+
+test "text shrinks almost as well after a long stretch of noise" {
+  (before, text) = (noise(1_000_000), prose(50_000))
+  expect compressed(before + text).size - before.size < compressed(text).size + text.size / 20
+}
+
+test "a repeated pattern of any length is found after a long stretch of noise" {
+  before = noise(300_000)
+  pattern = noise(each(1021, 4099, 16_411), seed: 2)
+
+  // At a stride near 50, one probe in 50 lands where one did a pattern ago. So finding the pattern
+  // takes some 2,500 bytes, and what comes before that find is kept as whole patterns.
+  expect compressed(before + pattern.repeat(8)).size - before.size < 2 * pattern.size + 2500
 }

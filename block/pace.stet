@@ -1,0 +1,22 @@
+// Chooses how far the encoder moves after a probe that finds nothing. It starts at one byte, and
+// takes a byte more after every 64 misses. A repeat starts it over.
+
+const misses_per_stride = 64
+
+// The stride stops growing here, since a longer one would save little time and step over more.
+const longest_stride = 64
+
+// A steady stride would never meet a repeat whose distance isn't a multiple of it. So after the
+// longest, the stride drops back to this one and grows again.
+const cruising_stride = 32
+
+// The stride, in 64ths of a byte.
+pub type Pace = Int where misses_per_stride <= it < (longest_stride + 1) * misses_per_stride
+
+pub const slowest = misses_per_stride
+
+pub inline fn stride(pace: Pace) -> Size { pace / misses_per_stride }
+
+pub inline fn after_miss(pace: Pace) -> Pace {
+  Pace.of(pace + 1) else (cruising_stride * misses_per_stride)
+}
