@@ -5,9 +5,8 @@
 
 import leb128
 import ./damage { Damaged }
-import ./record { Code, Distance, long_code, min_copy_size }
+import ./record { Code, Distance, long_code, min_copy_size, short_run }
 
-const short_run = 16
 const short_copy = 32
 const medium = 64
 

@@ -9,6 +9,9 @@ pub const max_distance = 1 << 16
 // The code for a length that has more to be added to it, from a varint among the literals.
 pub const long_code = 15
 
+// Moving this many bytes covers any run that isn't long.
+pub const short_run = 16
+
 pub type Code = Int where 0 <= it <= long_code
 pub type Distance = Int where 1 <= it <= max_distance
 

@@ -1,7 +1,7 @@
 // Writes the body of a packed block. Literals grow from the front of the buffer and records from
 // the back, and `finish` closes the gap between them.
 
-import ./record { Distance, Record, long_code, min_copy_size }
+import ./record { Distance, Record, long_code, min_copy_size, short_run }
 
 // The free part of the buffer.
 pub data Gap { start: Size, end: Size } where start <= end
@@ -19,6 +19,22 @@ pub fn Body.size(self) -> Int { @literals_size + record.size * @record_count }
 pub inline fn add(input: [u8], run_start: Size, repeat: Repeat, edit body: [u8], gap: Gap) -> Gap? {
   run = repeat.start - run_start
   copy_length = repeat.end - repeat.start - min_copy_size
+
+  // This is the common case. It moves a fixed number of bytes, and the extra ones land in the gap.
+  if run < long_code
+      and copy_length < long_code
+      and run_start + short_run <= input.size
+      and gap.start + short_run + record.size <= gap.end {
+    body[gap.start..gap.start + short_run].copy_from(input[run_start..run_start + short_run])
+    record.store(edit body, gap.end - record.size, Record {
+      run_code: run,
+      copy_code: copy_length,
+      distance: repeat.distance,
+    })
+
+    return Gap { start: gap.start + run, end: gap.end - record.size }
+  }
+
   if varint_size(run) + run + varint_size(copy_length) + record.size > gap.end - gap.start {
     return none
   }

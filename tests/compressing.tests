@@ -58,6 +58,19 @@ test "a repeat that barely pays, before or after noise of every size" {
   }
 }
 
+test "a repeat is followed back to its start, and no further" {
+  // The stride is long by then, so the probe that finds the repeat is somewhere inside it.
+  (lead, phrase, between) = (noise(each(0..=9), seed: 2), noise(200, seed: 3), noise(1500))
+  steps = [Step { run: lead + phrase + between, size: 200, distance: 1700 }]
+  input = lead + phrase + between + phrase
+  expect checked_block(input) == packed_block(input.size, steps, "", width: 2)
+}
+
+test "both sizes of table find a repeat" {
+  size = each(1023, 1024, 1025)
+  expect checked_block(noise(50).repeat(21)[..size]).size == 7 + 1 + 50 + 2 + 3
+}
+
 test "a repeat is found up to 65,536 bytes back, and no further" {
   distance = each(65_535, 65_536, 65_537)
   phrase = noise(60)
