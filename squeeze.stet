@@ -26,6 +26,20 @@ pub fn max_compressed_size(input_size: Size) -> Int { input_size + header.max_pl
 // `output` has to hold `max_compressed_size(input.size)` bytes, however well the input shrinks.
 // Those that the block doesn't take may be used as scratch space. The rest are left alone.
 pub fn compress(input: [u8], edit output: [u8]) -> Size fails OutputTooSmall {
+  claim never allocates
+  claim terminates
+  claim fails == (output.size < input.size + 8)
+  claim if fails { output == old output }
+
+  // Either the block is smaller than the input, or it's the input itself behind a short header.
+  claim if succeeds {
+    result <= input.size + 8 and result <= max_compressed_size(input.size)
+  }
+
+  claim if succeeds and result >= input.size {
+    output[0] < 0x80 and output[result - input.size..result] == input
+  }
+
   needed = max_compressed_size(input.size)
   if output.size < needed { fail OutputTooSmall { needed } }
 
@@ -48,6 +62,13 @@ pub fn compress(input: [u8], edit output: [u8]) -> Size fails OutputTooSmall {
 //
 // If the block is damaged, as much of `output` as the block says it needs may have been written.
 pub fn decompress(block: [u8], edit output: [u8]) -> Size fails Damaged | OutputTooSmall {
+  claim never allocates
+  claim never panics
+  claim terminates
+  claim if succeeds {
+    result <= output.size and output[result..] == (old output)[result..]
+  }
+
   parts = header.read(block)
   if parts.block_size < block.size { fail Damaged.trailing_bytes }
   size = parts.original_size

@@ -39,7 +39,7 @@ pub fn read(bytes: [u8]) -> Header fails Damaged {
 // Writes a plain block's header, and returns its size.
 pub fn write_plain(edit output: [u8], original_size: Size) -> Size {
   require output.size >= max_plain_size, original_size < 1 << (8 * max_width)
-  claim 1 <= result <= max_plain_size
+  claim 1 <= result <= max_plain_size, output[0] < packed_flag
 
   width = width_of(original_size)
   output[0] = u8(width)

@@ -18,6 +18,8 @@ pub type Distance = Int where 1 <= it <= max_distance
 pub data Record { run_code: Code, copy_code: Code, distance: Distance }
 
 pub inline fn load(bytes: [u8], at: Size) -> Record {
+  require at + size <= bytes.size
+
   token = Int(bytes[at])
   Record { run_code: token & 15, copy_code: token >> 4, distance: Int(bytes.load_le16(at + 1)) + 1 }
 }
