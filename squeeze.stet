@@ -3,6 +3,9 @@
 
 pub module
 
+// Every index, shift and sum here and in block/ has to be proved safe.
+must not panic
+
 import ./block/damage
 import ./block/decoder
 import ./block/encoder
@@ -63,7 +66,6 @@ pub fn compress(input: [u8], edit output: [u8]) -> Size fails OutputTooSmall {
 // If the block is damaged, as much of `output` as the block says it needs may have been written.
 pub fn decompress(block: [u8], edit output: [u8]) -> Size fails Damaged | OutputTooSmall {
   claim never allocates
-  claim never panics
   claim terminates
   claim if succeeds {
     result <= output.size and output[result..] == (old output)[result..]

@@ -36,6 +36,8 @@ simd fn pack_with_table<bits>(input: [u8], edit body: [u8]) -> Body? {
   var gap = Gap { start: 0, end: body.size }
   var run_start: Size = 0, at: Size = 1, speed: Pace = pace.slowest
   while at + word_size <= input.size {
+    invariant every low_bits in table { low_bits < at }
+
     word = input.load_le64(at)
     distance = distance_to(replace(edit table[slot_for<bits>(word)], u16.wrap(at)), at)
     if input.load_le32(at - distance) != u32.wrap(word) {
@@ -71,7 +73,11 @@ inline fn slot_for<bits>(word: u64) -> Size {
 
 // How far it is back to the nearest position with these low bits. If the slot is too old for a copy
 // to reach, that's some other position, which is as safe to compare with as a hash collision is.
-inline fn distance_to(low_bits: u16, at: Size) -> Distance { Int(u16.wrap(at - 1) -% low_bits) + 1 }
+inline fn distance_to(low_bits: u16, at: Size) -> Distance {
+  claim if low_bits < at { result <= at }
+
+  Int(u16.wrap(at - 1) -% low_bits) + 1
+}
 
 // Follows a repeat backward from `from`, a word at a time, but not into what has been written
 // already.

@@ -25,6 +25,8 @@ pub inline fn load(bytes: [u8], at: Size) -> Record {
 }
 
 pub inline fn store(edit bytes: [u8], at: Size, record: Record) {
+  require at + size <= bytes.size
+
   bytes[at] = u8(record.run_code + 16 * record.copy_code)
   bytes.store_le16(at + 1, u16(record.distance - 1))
 }

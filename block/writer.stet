@@ -17,6 +17,9 @@ pub fn Body.size(self) -> Int { @literals_size + record.size * @record_count }
 // Writes the literals from `run_start` up to the repeat, and the record for both. Returns the gap
 // that's left, or none if they don't fit.
 pub inline fn add(input: [u8], run_start: Size, repeat: Repeat, edit body: [u8], gap: Gap) -> Gap? {
+  require run_start <= repeat.start, repeat.end <= input.size, gap.end <= body.size
+  claim if result is some(left) { left.end <= body.size }
+
   run = repeat.start - run_start
   copy_length = repeat.end - repeat.start - min_copy_size
 
@@ -67,21 +70,34 @@ pub fn finish(tail: [u8], edit body: [u8], gap: Gap) -> Body? {
 
 // How many bytes `put_length` writes.
 inline fn varint_size(length: Size) -> Size {
-  if length < long_code { 0 } else { ((u64(length - long_code) | 1).bit_width() + 6) / 7 }
+  if length < long_code { 0 } else { leb128_size(length - long_code) }
+}
+
+inline fn leb128_size(n: Size) -> Size { ((u64(n) | 1).bit_width() + 6) / 7 }
+
+proof fn leb128_size_steps(n: Size) {
+  claim leb128_size(n) == if n < 0x80 { 1 } else { 1 + leb128_size(n >> 7) } by bits
 }
 
 // Writes a length's varint if it needs one, and returns where the next byte goes. std's leb128 only
 // appends to a List, which may allocate.
 inline fn put_length(edit body: [u8], start: Size, length: Size) -> Size {
+  require start + varint_size(length) <= body.size
+  claim result == start + varint_size(length)
+
   if length < long_code { return start }
 
   var at: Size = start, rest: Size = length - long_code
   while rest >= 0x80 {
+    invariant at + leb128_size(rest) == start + varint_size(length)
+
+    proof leb128_size_steps(rest)
     body[at] = u8.wrap(rest) | 0x80
     rest >>= 7
     at += 1
   }
 
+  proof leb128_size_steps(rest)
   body[at] = u8(rest)
   at + 1
 }
