@@ -97,7 +97,6 @@ inline fn put_length(edit body: [u8], start: Size, length: Size) -> Size {
     at += 1
   }
 
-  proof leb128_size_steps(rest)
   body[at] = u8(rest)
   at + 1
 }
