@@ -80,3 +80,18 @@ pub fn decompress(block: [u8], edit output: [u8]) -> Size fails Damaged | Output
   decoder.unpack(literals, block[parts.records_start..], edit output[..size])
   size
 }
+
+pub data Sizes { block: Size, original: Size }
+
+// Returns the sizes of the block that these bytes start with, without decoding it. More may follow
+// it, so blocks can be stored end to end.
+//
+// A few hostile bytes can give any original size, so check it before you allocate that much.
+pub fn sizes(bytes: [u8]) -> Sizes fails Damaged {
+  claim never allocates
+  claim terminates
+  claim if succeeds { 1 <= result.block <= bytes.size }
+
+  parts = header.read(bytes)
+  Sizes { block: parts.block_size, original: parts.original_size }
+}

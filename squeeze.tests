@@ -1,4 +1,5 @@
 import ./tests/helpers { compressed, decompressed }
+import ./tests/model { Step, packed_block }
 
 test "a plain block, worked by hand" {
   expect compressed("abc") == [1, 3, 'a', 'b', 'c']
@@ -35,4 +36,18 @@ test "an unknown first byte is refused" {
 
     expect decompressed([u8(tag), 0, 0, 0], 100) fails Damaged.bad_header
   }
+}
+
+test "the first block's sizes can be read, whatever follows it" (after: List<u8>) {
+  input = each("", "plain", "packed, packed, packed, packed").bytes
+  block = compressed(input)
+  expect sizes(block + after) == Sizes { block: block.size, original: input.size }
+  for size in 0..block.size { expect sizes(block[..size]) fails Damaged.truncated }
+}
+
+test "a tiny block that says it's enormous is refused, however much it would give" {
+  size = (1 << 56) - 1
+  bomb = packed_block(size, [Step { run: ['a'], size: size - 1, distance: 1 }], "", width: 7)
+  expect sizes(bomb) == Sizes { block: 34, original: size }
+  expect decompressed(bomb, 1000) fails OutputTooSmall { needed: 0xff_ffff_ffff_ffff }
 }
