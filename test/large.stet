@@ -1,0 +1,36 @@
+// Sends single blocks of 256 MiB through a built program.
+
+import random
+import squeeze
+
+const size = 256 << 20
+
+fn check_round_trip(name: Str, input: [u8], largest_block: Int) {
+  var block = List.filled(squeeze.max_compressed_size(input.size), u8(0))
+  var output = List.filled(input.size, u8(0xee))
+  block.truncate(squeeze.compress(input, edit block))
+  Console.print("{name}: {input.size} bytes became {block.size}")
+  if block.size > largest_block { panic("the block is too large") }
+  if squeeze.decompress(block, edit output) != input.size or output != input {
+    panic("the block didn't decode to its input")
+  }
+}
+
+// Stretches of noise and repeats, with lengths and distances of every scale.
+fn mixture(edit rng: random.Rng) -> List<u8> {
+  var input = rng.bytes(1 << 16)
+  while input.size < size {
+    input.extend(rng.bytes(rng.below(1 << rng.below(9))))
+    distance = 1 + rng.below(1 << rng.below(17))
+    for _ in 0..rng.below(1 << rng.below(12)) { input.push(input[input.size - distance]) }
+  }
+
+  input
+}
+
+fn main() {
+  var rng = random.new(1)
+  check_round_trip("noise", rng.bytes(size), size + 5)
+  check_round_trip("zeros", List.filled(size, u8(0)), 21)
+  check_round_trip("mixture", mixture(edit rng), size / 2)
+}
