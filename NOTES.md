@@ -17,3 +17,4 @@
 - The stride starts at 1 byte and grows by 1 after every 64 misses. Past 64 bytes it drops to 32 and grows again, and any repeat sets it back to 1.
 - A repeat of under 6 bytes is seldom found, and none is looked for in an input's last 7 bytes.
 - The same input always gives the same block.
+- The decoder accepts a header or a varint that is wider than it needs to be, and a packed block that saves nothing.

@@ -46,8 +46,7 @@ pub fn compress(input: [u8], edit output: [u8]) -> Size fails OutputTooSmall {
   needed = max_compressed_size(input.size)
   if output.size < needed { fail OutputTooSmall { needed } }
 
-  // A packed block has to be at least a byte smaller than the input, so that's all the room it
-  // gets.
+  // A packed block has to be smaller than the input, so that's all the room it gets.
   body_start = header.packed_size(input.size)
   if body_start < input.size
       and encoder.pack(input, edit output[body_start..input.size - 1]) is some(body) {

@@ -7,7 +7,10 @@ import leb128
 import ./damage { Damaged }
 import ./record { Code, Distance, long_code, min_copy_size, short_run }
 
+// One move of this many bytes covers any copy that isn't long.
 const short_copy = 32
+
+// Two moves cover this many. Anything longer is moved exactly.
 const medium = 64
 
 // Fills all of the output, or fails.
