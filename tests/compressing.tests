@@ -1,15 +1,18 @@
-// Checks the compressor's blocks against both the decoder and the model.
+// Checks the compressor's blocks against the plain version's, the decoder and the model.
 
 import random
 import squeeze
 import ./helpers { compressed, decompressed, noise }
 import ./model { Step, packed_block }
+import ./plain
+import /bench/samples
 
 fn is_plain(block: [u8]) -> Bool { block[0] < 0x80 }
 
 // Expects all that holds of any input's block, and returns the block.
 fn checked_block(input: [u8]) -> List<u8> {
   block = compressed(input)
+  expect block == plain.compress(input)
   expect block.size <= input.size + 8
   expect if is_plain(block) { block.ends_with(input) } else { block.size < input.size }
   expect decompressed(block, input.size) == input
@@ -115,6 +118,22 @@ fn prose(size: Size) -> List<u8> {
 test "an input that outlasts the table's 16-bit positions several times" {
   input = prose(200_000)
   expect checked_block(input).size < input.size / 3
+}
+
+const format_page: [u8] = embed "../FORMAT.md"
+const source_code: [u8] = embed "model.tests"
+
+test "real text, cut to many sizes" {
+  text = each(format_page, source_code)
+  for size in 0..text.size by 37 { _ = checked_block(text[text.size - size..]) }
+}
+
+test "logs, records and sparse pages, on both sides of 64 KiB" {
+  var rng = random.new(1)
+  size = each(700, 4096, 65_536, 65_537, 70_000)
+  _ = checked_block(samples.json_logs(size, edit rng))
+  _ = checked_block(samples.binary_records(size, edit rng))
+  _ = checked_block(samples.sparse_pages(size, edit rng))
 }
 
 test "a block depends only on its input, and not on what the buffer held" (pieces: List<Piece>) {

@@ -3,12 +3,16 @@
 import squeeze { Damaged }
 import ./helpers { decompressed, noise }
 import ./model { Step, packed_block }
+import ./plain
 
 // Expects the decoder to refuse what the model refuses, and otherwise to give the model's bytes.
+// Its reason for refusing has to be the plain version's.
 fn expect_as_modeled(block: [u8], room: Size) {
-  var output: List<u8>? = none
-  { output = decompressed(block, room) } catch _ {}
+  var output: List<u8>? = none, reason = "", plain_reason = ""
+  { output = decompressed(block, room) } catch e { reason = "{e}" }
+  _ = plain.decompress(block, room) catch e { plain_reason = "{e}" }
   expect output == model.decode(block, room)
+  expect reason == plain_reason
 }
 
 test "the packed block in FORMAT.md" {

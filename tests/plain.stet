@@ -1,0 +1,108 @@
+// Both directions, written plainly and a byte at a time. The package has to write the same blocks
+// as this does, and to refuse a damaged one for the same reason. They share no code.
+
+import leb128
+import squeeze { Damaged, OutputTooSmall }
+
+pub fn compress(input: [u8]) -> List<u8> {
+  bits = if input.size <= 1024 { 10 } else { 13 }
+  var table = List.filled(1 << bits, 0), literals = List<u8>(), records = List<[u8; 3]>()
+  var run_start = 0, at = 1, pace = 64
+  while at + 8 <= input.size {
+    // A position that's too far back stands for the nearest one with the same low 16 bits.
+    slot = hash(input, at, bits)
+    distance = 1 + (at - 1 - table[slot]) % 65_536
+    table[slot] = at
+    if any k in 0..4 { input[at + k] != input[at + k - distance] } {
+      at += pace / 64
+      pace = if pace + 1 < 65 * 64 { pace + 1 } else { 32 * 64 }
+      continue
+    }
+
+    var start = at
+    while start > max(run_start, distance) and input[start - 1] == input[start - 1 - distance] {
+      start -= 1
+    }
+
+    while at < input.size and input[at] == input[at - distance] { at += 1 }
+    run_code = put_length(edit literals, start - run_start)
+    literals.extend(input[run_start..start])
+    copy_code = put_length(edit literals, at - start - 4)
+    [low, high] = u16(distance - 1).le_bytes()
+    records.push([run_code + 16 * copy_code, low, high])
+
+    run_start = at
+    pace = 64
+    if at + 8 <= input.size { table[hash(input, at - 2, bits)] = at - 2 }
+  }
+
+  literals.extend(input[run_start..])
+  var packed = header(0x80, [input.size, literals.size, records.size]) + literals
+  for record in reverse records { packed.extend(record) }
+  if packed.size < input.size { packed } else { header(0, [input.size]) + input }
+}
+
+fn hash(input: [u8], at: Int, bits: Int) -> Int {
+  Int(((input.load_le64(at) <<% 16) *% 0x9e37_79b9_7f4a_7c15) >> (64 - bits))
+}
+
+// Returns the length's code.
+fn put_length(edit literals: List<u8>, length: Int) -> u8 {
+  if length >= 15 { leb128.put(edit literals, u64(length - 15)) }
+  u8(min(length, 15))
+}
+
+fn header(flag: u8, numbers: [Int]) -> List<u8> {
+  var width = 0
+  while numbers[0] >> (8 * width) > 0 { width += 1 }
+  var bytes = [flag + u8(width)].list()
+  for n in numbers { bytes.extend(u64(n).le_bytes()[..width]) }
+  bytes
+}
+
+pub fn decompress(block: [u8], room: Size) -> List<u8> {
+  tag = Int(block.first() else fail Damaged.truncated)
+  width = tag % 128
+  if width > 7 { fail Damaged.bad_header }
+  body_start = 1 + if tag >= 128 { 3 * width } else { width }
+  if block.size < body_start { fail Damaged.truncated }
+
+  size = number(block, width, 0)
+  records_start = body_start + if tag >= 128 { number(block, width, 1) } else { size }
+  count = if tag >= 128 { number(block, width, 2) } else { 0 }
+  if block.size < records_start + 3 * count { fail Damaged.truncated }
+  if block.size > records_start + 3 * count { fail Damaged.trailing_bytes }
+  if size > room { fail OutputTooSmall { needed: size } }
+
+  literals = block[body_start..records_start]
+  var output = List<u8>(), used = 0
+  for i in reverse 0..count {
+    token = Int(block[records_start + 3 * i])
+    distance = 1 + Int(block.load_le16(records_start + 3 * i + 1))
+    run = read_length(token % 16, literals, edit used)
+    if used + run > literals.size or output.size + run > size { fail Damaged.bad_literals }
+    output.extend(literals[used..used + run])
+    used += run
+
+    copy_size = 4 + read_length(token / 16, literals, edit used)
+    if distance > output.size { fail Damaged.copy_before_start }
+    if output.size + copy_size > size { fail Damaged.copy_past_end }
+    for _ in 0..copy_size { output.push(output[output.size - distance]) }
+  }
+
+  output.extend(literals[used..])
+  if output.size != size { fail Damaged.bad_literals }
+  output
+}
+
+fn number(block: [u8], width: Int, index: Int) -> Int {
+  Int(block[1 + index * width..][..width].load_le64_padded())
+}
+
+fn read_length(code: Int, literals: [u8], edit used: Int) -> Int {
+  if code < 15 { return code }
+
+  extra = leb128.read(literals, edit used) else fail Damaged.bad_length
+  if extra > 1 << 56 { fail Damaged.bad_length }
+  15 + Int(extra)
+}
