@@ -1,7 +1,8 @@
 // Finds an input's repeats, with one probe of a small hash table at each position that it visits.
 
-import ./pace { Pace }
-import ./record { Distance, min_copy_size }
+import ./pace { Stride, misses_per_stride }
+import ./record { max_distance }
+import ./repeats { Hit, word_size }
 import ./writer { Body, Gap, Repeat }
 
 // The table takes 16 KiB of stack, so it stays in the first-level cache.
@@ -9,99 +10,99 @@ const table_bits = 13
 
 // A small input gets a small table, since clearing the large one would be much of its time.
 const small_table_bits = 10
+const small_size = 1 << small_table_bits
 
 // Hashing more bytes than the shortest copy has favors long repeats. That makes fewer records,
 // which speeds up both directions.
 const hashed_bytes = 6
 
-// A probe reads a whole word, so none is made in the last seven bytes.
-const word_size = 8
+// This is 2^64 over the golden ratio, which spreads a word's bytes over the top bits of a product.
+// The shift drops the bytes that aren't hashed.
+const multiplier = u64(0x9e37_79b9_7f4a_7c15) <<% (64 - 8 * hashed_bytes)
 
 // Writes the input's literals and records at the start of `body`. Returns none if they don't fit.
 pub fn pack(input: [u8], edit body: [u8]) -> Body? {
   claim if result is some(done) { done.size() <= body.size }
 
-  if input.size <= 1 << small_table_bits {
-    pack_with_table<small_table_bits>(input, edit body)
+  if input.size <= small_size {
+    pack_near<small_table_bits>(input, edit body)
+  } else if input.size <= max_distance {
+    pack_near<table_bits>(input, edit body)
   } else {
-    pack_with_table<table_bits>(input, edit body)
+    pack_far(input, edit body)
   }
 }
 
-simd fn pack_with_table<bits>(input: [u8], edit body: [u8]) -> Body? {
+// In an input that a copy can reach right across, a slot has a whole position. That makes a probe
+// quicker, so those inputs get their own copy of the code.
+simd fn pack_near<bits>(input: [u8], edit body: [u8]) -> Body? {
+  require input.size <= max_distance
+  claim if result is some(done) { done.size() <= body.size }
+
+  pack_with_table<bits>(input, edit body, is_near: true)
+}
+
+simd fn pack_far(input: [u8], edit body: [u8]) -> Body? {
+  claim if result is some(done) { done.size() <= body.size }
+
+  pack_with_table<table_bits>(input, edit body, is_near: false)
+}
+
+inline fn pack_with_table<bits>(input: [u8], edit body: [u8], is_near: Bool) -> Body? {
+  require not is_near or input.size <= max_distance
   claim if result is some(done) { done.size() <= body.size }
 
   // Each slot has the low 16 bits of a position that has been passed. At first that's position 0.
   var table = [u16(0); 1 << bits]
   var gap = Gap { start: 0, end: body.size }
-  var run_start: Size = 0, at: Size = 1, speed: Pace = pace.slowest
-  while at + word_size <= input.size {
+  var run_start: Size = 0, at: Size = 1, stride: Stride = 1
+
+  // A probe reads a whole word, so none is made in the last seven bytes.
+  probes_end = input.size - word_size + 1
+  while at < probes_end {
     invariant every low_bits in table { low_bits < at }
+    invariant run_start <= min(at, input.size), gap.end <= body.size
 
-    word = input.load_le64(at)
-    distance = distance_to(replace(edit table[slot_for<bits>(word)], u16.wrap(at)), at)
-    if input.load_le32(at - distance) != u32.wrap(word) {
-      at += pace.stride(speed)
-      speed = pace.after_miss(speed)
-      continue
+    // Misses aren't counted, since it's known where this stride's last one would be.
+    var stride_end = min(at + stride * misses_per_stride, probes_end)
+    while at < stride_end {
+      invariant every low_bits in table { low_bits < at }
+      invariant run_start <= min(at, input.size), gap.end <= body.size, stride_end <= probes_end
+
+      word = input.load_le64(at)
+      low_bits = replace(edit table[slot_for<bits>(word)], u16.wrap(at))
+      from: Size = if is_near { low_bits } else { latest_with(low_bits, at) }
+      if input.load_le32(from) != u32.wrap(word) {
+        at += stride
+        continue
+      }
+
+      hit = Hit { at, from }
+      end = repeats.end_of(input, hit)
+
+      // The positions inside a repeat aren't visited. Noting one near its end finds more repeats.
+      if end < probes_end {
+        table[slot_for<bits>(input.load_le64(end - 2))] = u16.wrap(end - 2)
+      }
+
+      repeat = Repeat { start: repeats.start_of(input, hit, run_start), end, distance: at - from }
+      gap = try writer.add(input, run_start, repeat, edit body, gap)
+      (run_start, at, stride) = (end, end, 1)
+      stride_end = min(at + misses_per_stride, probes_end)
     }
 
-    repeat = Repeat {
-      start: repeat_start(input, at, distance, run_start),
-      end: repeat_end(input, at + min_copy_size, distance),
-      distance,
-    }
-
-    gap = try writer.add(input, run_start, repeat, edit body, gap)
-    run_start = repeat.end
-    at = repeat.end
-    speed = pace.slowest
-
-    // The positions inside a repeat aren't visited. Noting one near its end finds more repeats.
-    if at + word_size <= input.size {
-      table[slot_for<bits>(input.load_le64(at - 2))] = u16.wrap(at - 2)
-    }
+    stride = pace.next(stride)
   }
 
   writer.finish(input[run_start..], edit body, gap)
 }
 
-// Multiplies by 2^64 over the golden ratio, which spreads the bytes over the top bits.
-inline fn slot_for<bits>(word: u64) -> Size {
-  Int(((word <<% (64 - 8 * hashed_bytes)) *% 0x9e37_79b9_7f4a_7c15) >> (64 - bits))
-}
+inline fn slot_for<bits>(word: u64) -> Size { Int((word *% multiplier) >> (64 - bits)) }
 
-// How far it is back to the nearest position with these low bits. If the slot is too old for a copy
-// to reach, that's some other position, which is as safe to compare with as a hash collision is.
-inline fn distance_to(low_bits: u16, at: Size) -> Distance {
-  claim if low_bits < at { result <= at }
+// The last position before `at` with these low bits. If the slot is too old for a copy to reach,
+// that's some other position, which is as safe to compare with as a hash collision is.
+inline fn latest_with(low_bits: u16, at: Size) -> Int {
+  claim if low_bits < at { result >= 0 }
 
-  Int(u16.wrap(at - 1) -% low_bits) + 1
-}
-
-// Follows a repeat backward from `from`, a word at a time, but not into what has been written
-// already.
-inline fn repeat_start(input: [u8], from: Size, distance: Distance, run_start: Size) -> Size {
-  var at: Size = from
-  while at >= distance + word_size {
-    difference = input.load_le64(at - word_size) ^ input.load_le64(at - word_size - distance)
-    at -= difference.leading_zeros() / 8
-    if difference != 0 or at <= run_start { return max(at, run_start) }
-  }
-
-  while at > run_start and at > distance and input[at - 1] == input[at - 1 - distance] { at -= 1 }
-  at
-}
-
-// Follows a repeat forward from `from`, a word at a time.
-inline fn repeat_end(input: [u8], from: Size, distance: Distance) -> Size {
-  var at: Size = from
-  while at + word_size <= input.size {
-    difference = input.load_le64(at) ^ input.load_le64(at - distance)
-    if difference != 0 { return at + difference.trailing_zeros() / 8 }
-    at += word_size
-  }
-
-  while at < input.size and input[at] == input[at - distance] { at += 1 }
-  at
+  at - 1 - Int(u16.wrap(at - 1) -% low_bits)
 }

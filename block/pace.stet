@@ -1,7 +1,7 @@
 // Chooses how far the encoder moves after a probe that finds nothing. It starts at one byte, and
 // takes a byte more after every 64 misses. A repeat starts it over.
 
-const misses_per_stride = 64
+pub const misses_per_stride = 64
 
 // The stride stops growing here, since a longer one would save little time and step over more.
 const longest_stride = 64
@@ -10,13 +10,6 @@ const longest_stride = 64
 // longest, the stride drops back to this one and grows again.
 const cruising_stride = 32
 
-// The stride, in 64ths of a byte.
-pub type Pace = Int where misses_per_stride <= it < (longest_stride + 1) * misses_per_stride
+pub type Stride = Int where 1 <= it <= longest_stride
 
-pub const slowest = misses_per_stride
-
-pub inline fn stride(pace: Pace) -> Size { pace / misses_per_stride }
-
-pub inline fn after_miss(pace: Pace) -> Pace {
-  Pace.of(pace + 1) else (cruising_stride * misses_per_stride)
-}
+pub inline fn next(stride: Stride) -> Stride { Stride.of(stride + 1) else cruising_stride }

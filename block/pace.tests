@@ -1,7 +1,7 @@
 fn stride_after(misses: Int) -> Int {
-  var pace: Pace = slowest
-  for _ in 0..misses { pace = after_miss(pace) }
-  stride(pace)
+  var stride: Stride = 1
+  for _ in 0..misses / misses_per_stride { stride = next(stride) }
+  stride
 }
 
 test stride_after {

@@ -1,7 +1,11 @@
 // Writes the body of a packed block. Literals grow from the front of the buffer and records from
 // the back, and `finish` closes the gap between them.
 
-import ./record { Distance, Record, long_code, min_copy_size, short_run }
+import hint
+import ./record { Distance, Record, long_code, min_copy_size }
+
+// A run of up to this many literals is moved as a whole row.
+const short_run = 64
 
 // The free part of the buffer.
 pub data Gap { start: Size, end: Size } where start <= end
@@ -23,35 +27,52 @@ pub inline fn add(input: [u8], run_start: Size, repeat: Repeat, edit body: [u8],
   run = repeat.start - run_start
   copy_length = repeat.end - repeat.start - min_copy_size
 
-  // This is the common case. It moves a fixed number of bytes, and the extra ones land in the gap.
-  if run < long_code
-      and copy_length < long_code
+  // This is the common case, and it has no branch on the lengths, since those are hard to predict.
+  // It writes both varints and a fixed number of literals, and what isn't wanted lands in the gap.
+  if run <= short_run
+      and copy_length < long_code + 0x80
       and run_start + short_run <= input.size
-      and gap.start + short_run + record.size <= gap.end {
-    body[gap.start..gap.start + short_run].copy_from(input[run_start..run_start + short_run])
+      and gap.start + short_run + 2 + record.size <= gap.end {
+    body[gap.start] = u8.wrap(run - long_code)
+    first = gap.start + Int(run >= long_code)
+    body[first..first + short_run].copy_from(input[run_start..run_start + short_run])
+    body[first + run] = u8.wrap(copy_length - long_code)
     record.store(edit body, gap.end - record.size, Record {
-      run_code: run,
-      copy_code: copy_length,
+      run_code: min(run, long_code),
+      copy_code: min(copy_length, long_code),
       distance: repeat.distance,
     })
 
-    return Gap { start: gap.start + run, end: gap.end - record.size }
+    return Gap { start: first + run + Int(copy_length >= long_code), end: gap.end - record.size }
   }
 
-  if varint_size(run) + run + varint_size(copy_length) + record.size > gap.end - gap.start {
-    return none
-  }
+  hint.cold_path()
+  add_exactly(input[run_start..repeat.start], copy_length, repeat.distance, edit body, gap)
+}
 
-  at = put_length(edit body, gap.start, run)
-  body[at..at + run].copy_from(input[run_start..repeat.start])
-  left = Gap { start: put_length(edit body, at + run, copy_length), end: gap.end - record.size }
-  record.store(edit body, left.end, Record {
-    run_code: min(run, long_code),
+// Does the same for any lengths, and writes nothing extra.
+fn add_exactly(
+  run: [u8],
+  copy_length: Size,
+  distance: Distance,
+  edit body: [u8],
+  gap: Gap,
+) -> Gap? {
+  require gap.end <= body.size
+  claim if result is some(left) { left.end <= body.size }
+
+  end = try Size.of(gap.end - record.size)
+  at = try put_length(edit body[..end], gap.start, run.size)
+  if run.size > end - at { return none }
+  body[at..at + run.size].copy_from(run)
+  start = try put_length(edit body[..end], at + run.size, copy_length)
+  record.store(edit body, end, Record {
+    run_code: min(run.size, long_code),
     copy_code: min(copy_length, long_code),
-    distance: repeat.distance,
+    distance,
   })
 
-  left
+  Gap { start, end }
 }
 
 // Writes the literals that follow the last repeat, and moves the records up to them. Returns none
@@ -68,35 +89,21 @@ pub fn finish(tail: [u8], edit body: [u8], gap: Gap) -> Body? {
   Body { literals_size, record_count: records_size / record.size }
 }
 
-// How many bytes `put_length` writes.
-inline fn varint_size(length: Size) -> Size {
-  if length < long_code { 0 } else { leb128_size(length - long_code) }
-}
-
-inline fn leb128_size(n: Size) -> Size { ((u64(n) | 1).bit_width() + 6) / 7 }
-
-proof fn leb128_size_steps(n: Size) {
-  claim leb128_size(n) == if n < 0x80 { 1 } else { 1 + leb128_size(n >> 7) } by bits
-}
-
-// Writes a length's varint if it needs one, and returns where the next byte goes. std's leb128 only
-// appends to a List, which may allocate.
-inline fn put_length(edit body: [u8], start: Size, length: Size) -> Size {
-  require start + varint_size(length) <= body.size
-  claim result == start + varint_size(length)
-
+// Writes a length's varint if it needs one, and returns where the next byte goes, or none if it
+// doesn't fit. std's leb128 only appends to a List, which may allocate.
+inline fn put_length(edit body: [u8], start: Size, length: Size) -> Size? {
   if length < long_code { return start }
 
-  var at: Size = start, rest: Size = length - long_code
-  while rest >= 0x80 {
-    invariant at + leb128_size(rest) == start + varint_size(length)
+  var rest: Size = length - long_code
+  for at in start..body.size {
+    if rest < 0x80 {
+      body[at] = u8(rest)
+      return at + 1
+    }
 
-    proof leb128_size_steps(rest)
     body[at] = u8.wrap(rest) | 0x80
     rest >>= 7
-    at += 1
   }
 
-  body[at] = u8(rest)
-  at + 1
+  none
 }

@@ -1,0 +1,93 @@
+// Follows a repeat in both directions, from the place where a probe hit it. One compare each way is
+// usually enough, so the loops are kept in functions of their own.
+
+import hint
+import ./record { max_distance, min_copy_size }
+
+pub const word_size = 8
+
+// One vector compare covers this many bytes, and so finds the end of nearly every repeat.
+const row_size = 32
+
+// The four bytes at `at` are the same as those at `from`.
+pub data Hit { at: Size, from: Size } where from < at <= from + max_distance
+
+// Returns where the repeat starts, but doesn't go back into what has been written already.
+pub inline fn start_of(input: [u8], hit: Hit, run_start: Size) -> Size {
+  require run_start <= hit.at <= input.size
+  claim run_start <= result <= hit.at
+
+  if hit.from >= word_size {
+    difference = input.load_le64(hit.at - word_size) ^ input.load_le64(hit.from - word_size)
+    if difference != 0 {
+      return max(hit.at - difference.leading_zeros() / 8, run_start)
+    }
+  }
+
+  hint.cold_path()
+  follow_backward(input, hit, run_start)
+}
+
+fn follow_backward(input: [u8], hit: Hit, run_start: Size) -> Size {
+  require run_start <= hit.at <= input.size
+  claim run_start <= result <= hit.at
+
+  distance = hit.at - hit.from
+  var at: Size = hit.at
+  while at >= distance + word_size {
+    difference = input.load_le64(at - word_size) ^ input.load_le64(at - word_size - distance)
+    at -= difference.leading_zeros() / 8
+    if difference != 0 or at <= run_start { return max(at, run_start) }
+  }
+
+  while at > run_start and at > distance and input[at - 1] == input[at - 1 - distance] { at -= 1 }
+  at
+}
+
+// Returns where the repeat ends.
+pub inline fn end_of(input: [u8], hit: Hit) -> Size {
+  require hit.at + min_copy_size <= input.size
+  claim hit.at + min_copy_size <= result <= input.size
+
+  at = hit.at + min_copy_size
+  if at + row_size <= input.size {
+    found = differences(input, at, hit.from + min_copy_size)
+    if found != 0 { return at + found.trailing_zeros() }
+  }
+
+  hint.cold_path()
+  follow_forward(input, at, hit.at - hit.from)
+}
+
+simd fn follow_forward(input: [u8], start: Size, distance: Size) -> Size {
+  require distance <= start <= input.size
+  claim start <= result <= input.size
+
+  var at: Size = start
+  while at + row_size <= input.size {
+    found = differences(input, at, at - distance)
+    if found != 0 { return at + found.trailing_zeros() }
+    at += row_size
+  }
+
+  while at + word_size <= input.size {
+    difference = input.load_le64(at) ^ input.load_le64(at - distance)
+    if difference != 0 { return at + difference.trailing_zeros() / 8 }
+    at += word_size
+  }
+
+  while at < input.size and input[at] == input[at - distance] { at += 1 }
+  at
+}
+
+// Returns a bit for each place where the two rows differ.
+inline fn differences(input: [u8], a: Size, b: Size) -> u32 {
+  require a + row_size <= input.size, b + row_size <= input.size
+
+  var found: u32 = 0
+  for k in 0..row_size {
+    found |= if input[a + k] != input[b + k] { u32(1) << k } else { 0 }
+  }
+
+  found
+}
