@@ -75,8 +75,8 @@ pub fn decompress(block: [u8], edit output: [u8]) -> Size fails Damaged | Output
   size = parts.original_size
   if output.size < size { fail OutputTooSmall { needed: size } }
 
-  literals = block[parts.literals_start..parts.records_start]
-  decoder.unpack(literals, block[parts.records_start..], edit output[..size])
+  literals_size = parts.records_start - parts.literals_start
+  decoder.unpack(block[parts.literals_start..], literals_size, edit output[..size])
   size
 }
 

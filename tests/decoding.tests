@@ -41,6 +41,36 @@ test "a copy repeats its pattern, at every small distance and size" {
   }
 }
 
+// Expects this step to decode, and to be refused if its block gives a size that's too small or
+// large. The copies before it choose how many rows the decoder moves, and the tail how much room it
+// has.
+fn expect_step_as_modeled(step: Step, is_wide: Bool, tail: Size) {
+  lead = Step { run: noise(600, seed: 3), size: if is_wide { 100 } else { 4 }, distance: 500 }
+  short = Step { run: [], size: 4, distance: 9 }
+  steps = [lead].list() + List.filled(if is_wide { 0 } else { 60 }, short) + [step]
+  total = steps.sum(each_step => each_step.run.size + each_step.size) + tail
+  block = packed_block(total, steps, noise(tail, seed: 2))
+  expect some(decompressed(block, total)) == model.decode(block, total)
+  expect_as_modeled(packed_block(total - tail - 1, steps, noise(tail)), total)
+  expect_as_modeled(packed_block(total + 1, steps, noise(tail)), total + 1)
+}
+
+test "a copy on both sides of each size at which the decoder changes its method" {
+  (is_wide, tail) = (each(false, true), each(0, 31, 150))
+  for size in [32, 33, 64, 65, 96, 97, 128, 129, 146, 147, 512, 513] {
+    for distance in [1, 3, 31, 32, 33, size - 1, size, 600] {
+      expect_step_as_modeled(Step { run: "ab".bytes, size, distance }, is_wide, tail)
+    }
+  }
+}
+
+test "a run on both sides of each size at which the decoder changes its method" {
+  (is_wide, tail) = (each(false, true), each(0, 1, 15, 16, 31, 32, 64, 150))
+  for run in [14, 15, 63, 64, 65, 142, 143, 512, 513] {
+    expect_step_as_modeled(Step { run: noise(run), size: 20, distance: 40 }, is_wide, tail)
+  }
+}
+
 test "a copy can reach the first byte, and no further" {
   run = noise(each(0, 1, 4, 14, 15, 100, 65_535))
   size = each(4, 18, 19, 200)

@@ -1,0 +1,108 @@
+// Moves the bytes of a run or a copy of any size. Where there's room, they go in whole rows, and
+// the extra bytes land on output that's still to be written.
+
+import hint
+import ./record { Distance }
+
+// A row is what one vector instruction moves.
+pub const row_size = 32
+pub const two_rows = 2 * row_size
+
+// Anything longer than this is worth a call of the system's own copy.
+const most_by_rows = 512
+
+// Copies at least the first `size` bytes.
+pub inline fn copy_run(from: [u8], edit to: [u8], size: Size) {
+  require size <= from.size, size <= to.size
+
+  room = min(from.size, to.size)
+  if size <= two_rows and room >= two_rows {
+    to[..two_rows].copy_from(from[..two_rows])
+  } else if size <= most_by_rows and size + row_size <= room {
+    for at in 0..size by row_size { to[at..at + row_size].copy_from(from[at..at + row_size]) }
+  } else {
+    hint.cold_path()
+    to[..size].copy_from(from[..size])
+  }
+}
+
+// Copies whole rows from `distance` bytes back, one after another.
+pub inline fn copy_rows<rows>(edit output: [u8], start: Size, distance: Distance) {
+  require distance <= start, start + rows * row_size <= output.size
+
+  for row in 0..rows {
+    output.copy32(start - distance + row * row_size, start + row * row_size)
+  }
+}
+
+// Copies at least `size` bytes from `distance` bytes back.
+pub inline fn copy_back(edit output: [u8], start: Size, distance: Distance, size: Size) {
+  require distance <= start, start + size <= output.size
+
+  end = start + size
+  rows_end = min(end, output.size - row_size + 1)
+  var at: Size = start, period: Size = distance
+  if distance >= min(size, row_size) {
+    if size <= most_by_rows {
+      while at < rows_end {
+        copy_rows<1>(edit output, at, distance)
+        at += row_size
+      }
+    }
+  } else if at < rows_end {
+    // The pattern is shorter than a row, so a row is filled with it once and stored many times.
+    var source = [u8(0); row_size], pattern = [u8(0); row_size]
+    for k in 0..row_size { source[k] = output[start - distance + k] }
+    for k in 0..row_size { pattern[k] = source[phases[distance][k]] }
+    while at < rows_end {
+      for k in 0..row_size { output[at + k] = pattern[k] }
+      at += steps[distance]
+    }
+
+    period += at - start
+  }
+
+  if at < end {
+    hint.cold_path()
+    copy_exactly(edit output, at, period, end - at)
+  }
+}
+
+type Phase = u8 where it < row_size
+type Step = u8 where 1 <= it <= row_size
+
+// For each size of pattern, which of its bytes goes at each place in a row.
+const phases: [[Phase; row_size]; row_size] = all_phases()
+
+// For each size of pattern, how much of a row its whole repeats take.
+const steps: [Step; row_size] = all_steps()
+
+fn all_phases() -> [[Phase; row_size]; row_size] {
+  var table: [[Phase; row_size]; row_size] = [[0; row_size]; row_size]
+  for size in 1..row_size {
+    for k in 0..row_size { table[size][k] = u8(k % size) }
+  }
+
+  table
+}
+
+fn all_steps() -> [Step; row_size] {
+  var table: [Step; row_size] = [1; row_size]
+  for size in 1..row_size { table[size] = u8(row_size - row_size % size) }
+  table
+}
+
+// A copy that overlaps itself repeats the bytes before it. So whatever has been written is more of
+// that pattern, and each pass can take twice as much as the last.
+fn copy_exactly(edit output: [u8], start: Size, distance: Size, size: Size) {
+  require 1 <= distance <= start, start + size <= output.size
+
+  from = start - distance
+  end = start + size
+  var at: Size = start
+  while at < end {
+    count = min(at - from, end - at)
+    output.copy_items(from, at, count)
+    at += count
+  }
+}

@@ -1,0 +1,84 @@
+// Decodes records for as long as they're ordinary: sound, not very long, not overlapping
+// themselves, and not near the end of a buffer.
+//
+// Each run and copy is moved as a fixed number of bytes, which takes no call and no loop. The extra
+// bytes land on output that's still to be written, and never past its end.
+
+import ./moves { row_size, two_rows }
+import ./record { long_code, min_copy_size, short_run }
+
+// How far ahead of its writes the loop asks for the output to be cached.
+const lookahead = 256
+
+// How far decoding has got. The next record ends at `unread` in the body, the next literal is at
+// `used`, and the next byte of output goes at `at`.
+pub data Place { unread: Size, used: Size, at: Size, is_past_run: Bool = false }
+
+// Returns the place of the first record that isn't ordinary, which may be after its run. Every copy
+// moves at least `rows` rows, which is 1 or 2.
+pub inline fn decode<rows>(
+  body: [u8],
+  literals_size: Size,
+  edit output: [u8],
+  start: Place,
+) -> Place {
+  require start.unread <= body.size, start.used <= literals_size <= body.size
+  require start.at <= output.size
+  claim result.unread <= start.unread, result.used <= literals_size, result.at <= output.size
+
+  // A move may read on from the literals into the records, though none of those bytes is kept.
+  used_limit = min(literals_size, body.size - short_run)
+  width = rows * row_size
+  at_limit = output.size - short_run - width
+  last = literals_size + record.size
+  var unread: Size = start.unread, used: Size = start.used, at: Size = start.at
+  while unread >= last and at <= at_limit {
+    invariant unread <= start.unread, used <= literals_size, at <= output.size
+
+    next = record.load(body, unread - record.size)
+    output.prefetch(at + lookahead)
+    if used + next.run_code >= used_limit { break }
+
+    if next.run_code < long_code {
+      output[at..at + short_run].copy_from(body[used..used + short_run])
+      used += next.run_code
+      at += next.run_code
+    } else {
+      // A varint of several bytes starts with 0x80 or more, so here and below it comes out too
+      // long.
+      run = long_code + Int(body[used])
+      if run > two_rows
+          or used + 1 + run >= used_limit
+          or used + 1 + two_rows > body.size
+          or at + two_rows + width > output.size {
+        break
+      }
+
+      output[at..at + two_rows].copy_from(body[used + 1..used + 1 + two_rows])
+      used += 1 + run
+      at += run
+    }
+
+    // It's hard to predict whether a copy is long, so its varint is read either way.
+    varint_size = (next.copy_code + 1) / (long_code + 1)
+    size = min_copy_size + next.copy_code + varint_size * body[used]
+    if size > next.distance or next.distance > at {
+      return Place { unread, used, at, is_past_run: true }
+    }
+
+    moves.copy_rows<rows>(edit output, at, next.distance)
+    if size > width {
+      if size > width + two_rows or at + width + two_rows > output.size {
+        return Place { unread, used, at, is_past_run: true }
+      }
+
+      moves.copy_rows<2>(edit output, at + width, next.distance)
+    }
+
+    unread -= record.size
+    used += varint_size
+    at += size
+  }
+
+  Place { unread, used, at }
+}
