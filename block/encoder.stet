@@ -20,6 +20,10 @@ const hashed_bytes = 6
 // The shift drops the bytes that aren't hashed.
 const multiplier = u64(0x9e37_79b9_7f4a_7c15) <<% (64 - 8 * hashed_bytes)
 
+// An input is seldom in the cache, so it's asked for this far ahead of the probes.
+const lookahead = 1024
+const cache_line = 64
+
 // Writes the input's literals and records at the start of `body`. Returns none if they don't fit.
 pub fn pack(input: [u8], edit body: [u8]) -> Body? {
   claim if result is some(done) { done.size() <= body.size }
@@ -51,6 +55,8 @@ simd fn pack_far(input: [u8], edit body: [u8]) -> Body? {
 inline fn pack_with_table<bits>(input: [u8], edit body: [u8], is_near: Bool) -> Body? {
   require not is_near or input.size <= max_distance
   claim if result is some(done) { done.size() <= body.size }
+
+  for line in 0..min(input.size, lookahead) by cache_line { input.prefetch(line) }
 
   // Each slot has the low 16 bits of a position that has been passed. At first that's position 0.
   var table = [u16(0); 1 << bits]
@@ -87,6 +93,7 @@ inline fn pack_with_table<bits>(input: [u8], edit body: [u8], is_near: Bool) -> 
 
       repeat = Repeat { start: repeats.start_of(input, hit, run_start), end, distance: at - from }
       gap = try writer.add(input, run_start, repeat, edit body, gap)
+      input.prefetch(end + lookahead)
       (run_start, at, stride) = (end, end, 1)
       stride_end = min(at + misses_per_stride, probes_end)
     }
