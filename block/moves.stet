@@ -11,6 +11,11 @@ pub const two_rows = 2 * row_size
 // Anything longer than this is worth a call of the system's own copy.
 const most_by_rows = 512
 
+const most_laps = 4
+
+// After this much of a short pattern, it's quicker to double what has been written.
+const most_of_pattern = 2048
+
 // Copies at least the first `size` bytes.
 pub inline fn copy_run(from: [u8], edit to: [u8], size: Size) {
   require size <= from.size, size <= to.size
@@ -43,7 +48,9 @@ pub inline fn copy_back(edit output: [u8], start: Size, distance: Distance, size
   rows_end = min(end, output.size - row_size + 1)
   var at: Size = start, period: Size = distance
   if distance >= min(size, row_size) {
-    if size <= most_by_rows {
+    // A row has to wait for any that it reads, so a copy that laps itself often is left to
+    // doubling.
+    if size <= min(most_by_rows, most_laps * distance) {
       while at < rows_end {
         copy_rows<1>(edit output, at, distance)
         at += row_size
@@ -54,7 +61,7 @@ pub inline fn copy_back(edit output: [u8], start: Size, distance: Distance, size
     var source = [u8(0); row_size], pattern = [u8(0); row_size]
     for k in 0..row_size { source[k] = output[start - distance + k] }
     for k in 0..row_size { pattern[k] = source[phases[distance][k]] }
-    while at < rows_end {
+    while at < min(rows_end, start + most_of_pattern) {
       for k in 0..row_size { output[at + k] = pattern[k] }
       at += steps[distance]
     }

@@ -57,8 +57,8 @@ fn expect_step_as_modeled(step: Step, is_wide: Bool, tail: Size) {
 
 test "a copy on both sides of each size at which the decoder changes its method" {
   (is_wide, tail) = (each(false, true), each(0, 31, 150))
-  for size in [32, 33, 64, 65, 96, 97, 128, 129, 146, 147, 512, 513] {
-    for distance in [1, 3, 31, 32, 33, size - 1, size, 600] {
+  for size in [32, 33, 64, 65, 96, 97, 128, 129, 146, 147, 512, 513, 2047, 2100] {
+    for distance in [1, 3, 31, 32, 33, min(size - 1, 599), min(size, 600), 600] {
       expect_step_as_modeled(Step { run: "ab".bytes, size, distance }, is_wide, tail)
     }
   }
