@@ -17,7 +17,10 @@ const long_average = 16
 pub fn unpack(body: [u8], literals_size: Size, edit output: [u8]) fails Damaged {
   require literals_size <= body.size
 
-  if record.size * (output.size - literals_size) >= long_average * (body.size - literals_size) {
+  if literals_size == body.size {
+    finish(body, edit output)
+  } else if record.size * (output.size - literals_size)
+      >= long_average * (body.size - literals_size) {
     unpack_by<2>(body, literals_size, edit output)
   } else {
     unpack_by<1>(body, literals_size, edit output)
@@ -53,8 +56,13 @@ simd fn unpack_by<rows>(body: [u8], literals_size: Size, edit output: [u8]) fail
     at += size
   }
 
-  if literals.size - used != output.size - at { fail :bad_literals }
-  output[at..].copy_from(literals[used..])
+  finish(literals[used..], edit output[at..])
+}
+
+// The literals that no record took have to fill the rest of the output.
+inline fn finish(literals: [u8], edit output: [u8]) fails Damaged {
+  if literals.size != output.size { fail :bad_literals }
+  output.copy_from(literals)
 }
 
 // Returns the length that a code stands for, and moves `used` past its varint if it has one.
