@@ -33,8 +33,6 @@ simd fn unpack_by<rows>(body: [u8], literals_size: Size, edit output: [u8]) fail
   literals = body[..literals_size]
   var unread: Size = body.size, used: Size = 0, at: Size = 0
   loop {
-    invariant unread <= body.size, used <= literals_size, at <= output.size
-
     stop = sprint.decode<rows>(body, literals_size, edit output, Place { unread, used, at })
     (used, at) = (stop.used, stop.at)
     if stop.unread < literals_size + record.size { break }

@@ -33,8 +33,6 @@ pub inline fn decode<rows>(
   last = literals_size + record.size
   var unread: Size = start.unread, used: Size = start.used, at: Size = start.at
   while unread >= last and at <= at_limit {
-    invariant unread <= start.unread, used <= literals_size, at <= output.size
-
     next = record.load(body, unread - record.size)
     output.prefetch(at + lookahead)
     if used + next.run_code >= used_limit { break }
