@@ -4,8 +4,8 @@
 import hint
 import ./record { Distance, Record, long_code, min_copy_size }
 
-// A run of up to this many literals is moved as a whole row.
-const short_run = 64
+// Moving this many bytes covers nearly every run.
+const most_literals = 64
 
 // The free part of the buffer.
 pub data Gap { start: Size, end: Size } where start <= end
@@ -29,13 +29,13 @@ pub inline fn add(input: [u8], run_start: Size, repeat: Repeat, edit body: [u8],
 
   // This is the common case, and it has no branch on the lengths, since those are hard to predict.
   // It writes both varints and a fixed number of literals, and what isn't wanted lands in the gap.
-  if run <= short_run
+  if run <= most_literals
       and copy_length < long_code + 0x80
-      and run_start + short_run <= input.size
-      and gap.start + short_run + 2 + record.size <= gap.end {
+      and run_start + most_literals <= input.size
+      and gap.start + most_literals + 2 + record.size <= gap.end {
     body[gap.start] = u8.wrap(run - long_code)
     first = gap.start + Int(run >= long_code)
-    body[first..first + short_run].copy_from(input[run_start..run_start + short_run])
+    body[first..first + most_literals].copy_from(input[run_start..run_start + most_literals])
     body[first + run] = u8.wrap(copy_length - long_code)
     record.store(edit body, gap.end - record.size, Record {
       run_code: min(run, long_code),
