@@ -3,6 +3,7 @@
 ## Open questions about the spec
 - **Which format?** The spec names none, so the package has its own, laid out for decoding speed. It doesn't read or write LZ4 or Snappy.
 - **Should a block carry a checksum?** The spec asks for none, and one would slow decoding, so there's none. A damaged block that still keeps the format's rules decodes to the wrong bytes.
+- **May a new version write different blocks?** The spec doesn't say, and a caller may hash or compare them. So an input gives the same block as it always has, though that rules out a faster hash or search.
 
 ## Rules that must always hold
 1. Every block decodes to the bytes that I compressed, even where a copy overlaps itself.

@@ -33,17 +33,19 @@ A call fails with `OutputTooSmall { needed }`, or with a `Damaged` that says wha
 [demo/main.stet](demo/main.stet) stores a log in many blocks, with one buffer. Build it with `stet build demo/main.stet -o tmp/demo`, and run `tmp/demo`.
 
 ## Speed
-These are for 8 MB of each kind of data in blocks of 64 KiB, on one core of a shared Xeon whose times vary by a quarter. The figures in brackets are from `lz4 -b1`, version 1.9.4.
+These are for 8 MB of each kind of data in blocks of 64 KiB. They're the best of five runs on one core of a shared Xeon, where a run can take twice as long when it's busy. The figures in brackets are from `lz4 -b1 -B65536`, version 1.9.4.
 
 | Data | Ratio | Compressing, MB/s | Decompressing, MB/s |
 |-|-|-|-|
-| English manuals | 2.01 (2.01) | 340 (320) | 2,800 (2,100) |
-| Source code | 2.35 (2.33) | 460 (310) | 3,100 (2,000) |
-| JSON logs | 2.90 (2.69) | 460 (350) | 3,900 (2,200) |
-| An executable | 1.61 (1.67) | 410 (300) | 2,300 (1,700) |
-| Random bytes | 1.00 (1.00) | 5,700 (6,700) | 10,400 (10,800) |
+| English manuals | 2.03 (2.01) | 490 (320) | 4,400 (1,800) |
+| Source code | 2.42 (2.40) | 550 (350) | 4,100 (2,000) |
+| JSON logs | 4.05 (3.76) | 960 (730) | 8,500 (2,900) |
+| Executable code | 1.38 (1.46) | 640 (310) | 3,800 (2,000) |
+| Random bytes | 1.00 (1.00) | 8,500 (6,900) | 11,400 (10,200) |
 
 To time your own files, build `stet build bench/main.stet -o tmp/bench`, and run `tmp/bench FILE...`.
+
+[bench/load.stet](bench/load.stet) times a mixed load of 1 GiB, in blocks from 100 bytes to 4 MiB. There it takes about 1.7 s to compress every block, and 0.85 s to decompress each four times. Build it the same way, and give it three files of at least 4 MiB: English text, source code and executable code.
 
 ## What's proved
 - No input or block can make a call panic, loop forever, or read or write outside the buffers that it's given.
@@ -55,4 +57,5 @@ To time your own files, build `stet build bench/main.stet -o tmp/bench`, and run
 ## What's only tested
 - **Every block decodes to its original bytes,** including copies that overlap themselves. That's tested on generated inputs, on edge cases and on blocks of 256 MiB.
 - **A copy that reaches before the start or past the end is refused,** and a result never includes what the buffer held before. The decoder is compared with a slow one that's written from FORMAT.md, on sound and damaged blocks.
+- **The fast code gives a plain version's answers.** [tests/plain.stet](tests/plain.stet) does both directions a byte at a time. The package has to write the same blocks, and to refuse a damaged one for the same reason.
 - **Data with repeats shrinks.** The stride grows over noise, and repeats that come after it are still found.
