@@ -30,31 +30,46 @@ pub fn unpack(body: [u8], literals_size: Size, edit output: [u8]) fails Damaged 
 simd fn unpack_by<rows>(body: [u8], literals_size: Size, edit output: [u8]) fails Damaged {
   require literals_size <= body.size
 
-  literals = body[..literals_size]
-  var unread: Size = body.size, used: Size = 0, at: Size = 0
+  var place = Place { unread: body.size, used: 0, at: 0 }
   loop {
-    stop = sprint.decode<rows>(body, literals_size, edit output, Place { unread, used, at })
-    (used, at) = (stop.used, stop.at)
-    if stop.unread < literals_size + record.size { break }
+    invariant place.unread <= body.size, place.used <= literals_size, place.at <= output.size
 
-    unread = stop.unread - record.size
-    next = record.load(body, unread)
-    if not stop.is_past_run {
-      run = read_length(next.run_code, literals, edit used)
-      if run > literals.size - used or run > output.size - at { fail :bad_literals }
-      moves.copy_run(body[used..], edit output[at..], run)
-      used += run
-      at += run
+    stop = sprint.decode<rows>(body, literals_size, edit output, place)
+    if stop.unread < literals_size + record.size {
+      return finish(body[stop.used..literals_size], edit output[stop.at..])
     }
 
-    size = min_copy_size + read_length(next.copy_code, literals, edit used)
-    if next.distance > at { fail :copy_before_start }
-    if size > output.size - at { fail :copy_past_end }
-    moves.copy_back(edit output, at, next.distance, size)
-    at += size
+    place = decode_one(body, literals_size, edit output, stop)
+  }
+}
+
+// Decodes what's left of the next record. This isn't inline, since its calls would push the
+// sprint's variables out of their registers.
+simd fn decode_one(body: [u8], literals_size: Size, edit output: [u8], start: Place) -> Place
+    fails Damaged {
+  require start.used <= literals_size, literals_size + record.size <= start.unread <= body.size
+  require start.at <= output.size
+  claim if succeeds {
+    result.unread < start.unread and result.used <= literals_size and result.at <= output.size
   }
 
-  finish(literals[used..], edit output[at..])
+  literals = body[..literals_size]
+  unread = start.unread - record.size
+  next = record.load(body, unread)
+  var used: Size = start.used, at: Size = start.at
+  if not start.is_past_run {
+    run = read_length(next.run_code, literals, edit used)
+    if run > literals.size - used or run > output.size - at { fail :bad_literals }
+    moves.copy_run(body[used..], edit output[at..], run)
+    used += run
+    at += run
+  }
+
+  size = min_copy_size + read_length(next.copy_code, literals, edit used)
+  if next.distance > at { fail :copy_before_start }
+  if size > output.size - at { fail :copy_past_end }
+  moves.copy_back(edit output, at, next.distance, size)
+  Place { unread, used, at: at + size }
 }
 
 // The literals that no record took have to fill the rest of the output.

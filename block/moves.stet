@@ -1,7 +1,6 @@
 // Moves the bytes of a run or a copy of any size. Where there's room, they go in whole rows, and
 // the extra bytes land on output that's still to be written.
 
-import hint
 import ./record { Distance }
 
 // A row is what one vector instruction moves.
@@ -26,7 +25,6 @@ pub inline fn copy_run(from: [u8], edit to: [u8], size: Size) {
   } else if size <= most_by_rows and size + row_size <= room {
     for at in 0..size by row_size { to[at..at + row_size].copy_from(from[at..at + row_size]) }
   } else {
-    hint.cold_path()
     to[..size].copy_from(from[..size])
   }
 }
@@ -69,10 +67,7 @@ pub inline fn copy_back(edit output: [u8], start: Size, distance: Distance, size
     period += at - start
   }
 
-  if at < end {
-    hint.cold_path()
-    copy_exactly(edit output, at, period, end - at)
-  }
+  if at < end { copy_exactly(edit output, at, period, end - at) }
 }
 
 type Phase = u8 where it < row_size

@@ -1,7 +1,6 @@
 // Follows a repeat in both directions, from the place where a probe hit it. One compare each way is
 // usually enough, so the loops are kept in functions of their own.
 
-import hint
 import ./record { max_distance, min_copy_size }
 
 pub const word_size = 8
@@ -24,7 +23,6 @@ pub inline fn start_of(input: [u8], hit: Hit, run_start: Size) -> Size {
     }
   }
 
-  hint.cold_path()
   follow_backward(input, hit, run_start)
 }
 
@@ -55,7 +53,6 @@ pub inline fn end_of(input: [u8], hit: Hit) -> Size {
     if found != 0 { return at + found.trailing_zeros() }
   }
 
-  hint.cold_path()
   follow_forward(input, at, hit.at - hit.from)
 }
 

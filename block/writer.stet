@@ -1,7 +1,6 @@
 // Writes the body of a packed block. Literals grow from the front of the buffer and records from
 // the back, and `finish` closes the gap between them.
 
-import hint
 import ./record { Distance, Record, long_code, min_copy_size }
 
 // Moving this many bytes covers nearly every run.
@@ -46,7 +45,6 @@ pub inline fn add(input: [u8], run_start: Size, repeat: Repeat, edit body: [u8],
     return Gap { start: first + run + Int(copy_length >= long_code), end: gap.end - record.size }
   }
 
-  hint.cold_path()
   add_exactly(input[run_start..repeat.start], copy_length, repeat.distance, edit body, gap)
 }
 
