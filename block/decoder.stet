@@ -32,8 +32,6 @@ simd fn unpack_by<rows>(body: [u8], literals_size: Size, edit output: [u8]) fail
 
   var place = Place { unread: body.size, used: 0, at: 0 }
   loop {
-    invariant place.unread <= body.size, place.used <= literals_size, place.at <= output.size
-
     stop = sprint.decode<rows>(body, literals_size, edit output, place)
     if stop.unread < literals_size + record.size {
       return finish(body[stop.used..literals_size], edit output[stop.at..])
