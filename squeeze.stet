@@ -9,6 +9,7 @@ must not panic
 import ./block/damage
 import ./block/decoder
 import ./block/encoder
+import ./block/format
 import ./block/header
 
 // Why a block was refused.
@@ -33,6 +34,8 @@ pub fn compress(input: [u8], edit output: [u8]) -> Size fails OutputTooSmall {
   claim terminates
   claim fails == (output.size < input.size + 8)
   claim if fails { output == old output }
+  claim if fails OutputTooSmall { needed } { needed == input.size + 8 }
+  claim if succeeds { output[input.size + 8..] == (old output)[input.size + 8..] }
 
   // Either the block is smaller than the input, or it's the input itself behind a short header.
   claim if succeeds {
@@ -70,6 +73,30 @@ pub fn decompress(block: [u8], edit output: [u8]) -> Size fails Damaged | Output
     result <= output.size and output[result..] == (old output)[result..]
   }
 
+  // The sizes in the header are those of the block and of the result.
+  claim if succeeds {
+    sizes(block) == Sizes { block: block.size, original: result }
+  }
+
+  // A buffer is only too small if the header says so, and then nothing is written to it.
+  claim if sizes(block) returns given and given.block == block.size {
+    (fails OutputTooSmall { .. }) == (output.size < given.original)
+  }
+
+  claim if fails OutputTooSmall { needed } {
+    sizes(block) == Sizes { block: block.size, original: needed } and output == old output
+  }
+
+  // Even a damaged block changes nothing past the original size that it gives, and one that gives
+  // none changes nothing at all.
+  claim if sizes(block) returns given and given.original <= output.size {
+    output[given.original..] == (old output)[given.original..]
+  }
+
+  claim if not (sizes(block) returns given and given.original <= output.size) {
+    output == old output
+  }
+
   parts = header.read(block)
   if parts.block_size < block.size { fail Damaged.trailing_bytes }
   size = parts.original_size
@@ -90,6 +117,12 @@ pub fn sizes(bytes: [u8]) -> Sizes fails Damaged {
   claim never allocates
   claim terminates
   claim if succeeds { 1 <= result.block <= bytes.size }
+  claim if fails reason { format.layout(bytes) fails reason }
+  claim if succeeds {
+    format.layout(bytes) returns parts
+      and result.block == parts.block_size
+      and result.original == parts.original_size
+  }
 
   parts = header.read(bytes)
   Sizes { block: parts.block_size, original: parts.original_size }

@@ -1,6 +1,7 @@
 // Reads and writes the header that starts each block. FORMAT.md has its layout.
 
 import ./damage { Damaged }
+import ./format
 import ./record
 import ./writer { Body }
 
@@ -20,6 +21,15 @@ pub data Header { original_size: Size, literals_start: Size, records_start: Size
 // there.
 pub fn read(bytes: [u8]) -> Header fails Damaged {
   claim if succeeds { 1 <= result.block_size <= bytes.size }
+  claim if fails reason { format.layout(bytes) fails reason }
+  claim if succeeds {
+    format.layout(bytes) == format.Layout {
+      original_size: result.original_size,
+      literals_start: result.literals_start,
+      records_start: result.records_start,
+      block_size: result.block_size,
+    }
+  }
 
   tag = bytes.first() else fail :truncated
   is_packed = tag & packed_flag != 0

@@ -8,11 +8,23 @@ import ./plain
 // Expects the decoder to refuse what the model refuses, and otherwise to give the model's bytes.
 // Its reason for refusing has to be the plain version's.
 fn expect_as_modeled(block: [u8], room: Size) {
+  expect_rest_untouched(block, room)
   var output: List<u8>? = none, reason = "", plain_reason = ""
   { output = decompressed(block, room) } catch e { reason = "{e}" }
   _ = plain.decompress(block, room) catch e { plain_reason = "{e}" }
   expect output == model.decode(block, room)
   expect reason == plain_reason
+}
+
+// Expects nothing to change past the original size that the block gives, even if it's refused. If
+// it gives none, or one that doesn't fit, nothing may change at all.
+fn expect_rest_untouched(block: [u8], room: Size) {
+  before = noise(room, seed: 9)
+  var output = copy before
+  _ = squeeze.decompress(block, edit output) catch _ {}
+  original = squeeze.sizes(block).original catch _ { 0 }
+  writable = if original <= room { original } else { 0 }
+  expect output[writable..] == before[writable..]
 }
 
 test "the packed block in FORMAT.md" {
@@ -91,6 +103,17 @@ test "a copy can reach the last byte, and no further, even if the buffer has roo
   total = run.size + size
   expect decompressed(packed_block(total, steps, ""), 1000).size == total
   expect decompressed(packed_block(total - 1, steps, ""), 1000) fails Damaged.copy_past_end
+}
+
+test "a block that gives too small a size changes nothing past it" {
+  // Whole rows would fit in the buffer, so only the block's own size holds them back.
+  step = Step { run: noise(each(3, 40)), size: each(4, 40, 100), distance: each(1, 110) }
+  steps = [Step { run: noise(120), size: 4, distance: 9 }].list() + List.filled(4, step)
+  for size in 0..124 + 4 * (step.run.size + step.size) {
+    block = packed_block(size, steps, noise(100))
+    expect decompressed(block, 1000) fails Damaged(_)
+    expect_rest_untouched(block, 1000)
+  }
 }
 
 test "an enormous length is refused at once" {
