@@ -37,6 +37,11 @@ pub fn compress(input: [u8], edit output: [u8]) -> Size fails OutputTooSmall {
   claim if fails OutputTooSmall { needed } { needed == input.size + 8 }
   claim if succeeds { output[input.size + 8..] == (old output)[input.size + 8..] }
 
+  // The header gives the block's size and the input's, whatever follows it in the buffer.
+  claim if succeeds {
+    sizes(output) == Sizes { block: result, original: input.size }
+  }
+
   // Either the block is smaller than the input, or it's the input itself behind a short header.
   claim if succeeds {
     result <= input.size + 8 and result <= max_compressed_size(input.size)

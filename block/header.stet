@@ -50,6 +50,8 @@ pub fn read(bytes: [u8]) -> Header fails Damaged {
 pub fn write_plain(edit output: [u8], original_size: Size) -> Size {
   require output.size >= max_plain_size, original_size < 1 << (8 * max_width)
   claim 1 <= result <= max_plain_size, output[0] < packed_flag
+  claim output[0] == result - 1, format.number(output, 1, result - 1) == original_size
+  claim output[result..] == (old output)[result..]
 
   width = width_of(original_size)
   output[0] = u8(width)
@@ -67,6 +69,16 @@ pub fn packed_size(original_size: Size) -> Size {
 pub fn write_packed(edit output: [u8], original_size: Size, body: Body) {
   require original_size < 1 << (8 * max_width), output.size >= packed_size(original_size)
   require body.size() < original_size
+  spec start = packed_size(original_size)
+  claim output[start..] == (old output)[start..]
+  claim if start + body.size() <= output.size {
+    format.layout(output) == format.Layout {
+      original_size,
+      literals_start: start,
+      records_start: start + body.literals_size,
+      block_size: start + body.size(),
+    }
+  }
 
   width = width_of(original_size)
   output[0] = packed_flag | u8(width)
@@ -75,12 +87,20 @@ pub fn write_packed(edit output: [u8], original_size: Size, body: Body) {
   write_number(edit output, 1 + 2 * width, width, body.record_count)
 }
 
-inline fn width_of(original_size: Size) -> Width { (u64(original_size).bit_width() + 7) / 8 }
+inline fn width_of(original_size: Size) -> Width {
+  claim original_size < 1 << (8 * result)
+
+  (u64(original_size).bit_width() + 7) / 8
+}
 
 inline fn read_number(bytes: [u8], at: Size, width: Width) -> Size {
   Int(bytes[at..at + width].load_le64_padded())
 }
 
 inline fn write_number(edit output: [u8], at: Size, width: Width, number: Size) {
+  require at + width <= output.size
+  claim if number < 1 << (8 * width) { format.number(output, at, width) == number }
+  claim output[..at] == (old output)[..at], output[at + width..] == (old output)[at + width..]
+
   for i in 0..width { output[at + i] = u8.wrap(number >> (8 * i)) }
 }
