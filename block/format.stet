@@ -2,6 +2,7 @@
 // stated in these terms. They use none of its code or constants, so that a slip there can't be here
 // too.
 
+import leb128
 import ./damage { Damaged }
 
 // Where the parts of a block are. A plain block is all literals, and has no records.
@@ -33,4 +34,10 @@ pub spec fn number(bytes: [u8], at: Int, width: Int) -> Int {
   require 0 <= at <= at + width <= bytes.size
 
   little_endian(bytes[at..at + width])
+}
+
+// The varint that a length puts among the literals, if it's written as shortly as it can be. A
+// length that fits in its four bits has none.
+pub spec fn varint_of(length: Int) -> [u8] {
+  if length < 15 { [] } else { leb128.encoding(length - 15) }
 }

@@ -1,6 +1,8 @@
 // Writes the body of a packed block. Literals grow from the front of the buffer and records from
 // the back, and `finish` closes the gap between them.
 
+import leb128
+import ./format
 import ./record { Distance, Record, long_code, min_copy_size }
 
 // Moving this many bytes covers nearly every run.
@@ -90,10 +92,19 @@ pub fn finish(tail: [u8], edit body: [u8], gap: Gap) -> Body? {
 // Writes a length's varint if it needs one, and returns where the next byte goes, or none if it
 // doesn't fit. std's leb128 only appends to a List, which may allocate.
 inline fn put_length(edit body: [u8], start: Size, length: Size) -> Size? {
+  spec varint = format.varint_of(length)
+  claim (result is none) == (length >= long_code and start + varint.size > body.size)
+  claim if result is some(end) { end == start + varint.size }
+  claim if result is some(end) and end <= body.size { body[..end] == (old body)[..start] + varint }
+
   if length < long_code { return start }
 
   var rest: Size = length - long_code
   for at in start..body.size {
+    invariant if start <= body.size {
+      body[..at] + leb128.encoding(rest) == (old body)[..start] + varint
+    }
+
     if rest < 0x80 {
       body[at] = u8(rest)
       return at + 1
