@@ -41,3 +41,9 @@ pub spec fn number(bytes: [u8], at: Int, width: Int) -> Int {
 pub spec fn varint_of(length: Int) -> [u8] {
   if length < 15 { [] } else { leb128.encoding(length - 15) }
 }
+
+// Whether each byte from `start` to `end` is the same as the one that's `distance` before it.
+pub spec fn is_copy(bytes: [u8], start: Int, end: Int, distance: Int) -> Bool {
+  1 <= distance <= start <= end <= bytes.size
+    and every i in start..end { bytes[i] == bytes[i - distance] }
+}
