@@ -78,6 +78,11 @@ pub fn decompress(block: [u8], edit output: [u8]) -> Size fails Damaged | Output
     result <= output.size and output[result..] == (old output)[result..]
   }
 
+  // It gives the bytes that the format says, and only refuses a block for the format's reason.
+  claim if succeeds { output[..result] == format.decoded(block) }
+  claim if fails Damaged(reason) { format.decoded(block) fails reason }
+  claim if format.decoded(block) returns original and original.size <= output.size { succeeds }
+
   // The sizes in the header are those of the block and of the result.
   claim if succeeds {
     sizes(block) == Sizes { block: block.size, original: result }

@@ -5,9 +5,10 @@
 
 import leb128
 import ./damage { Damaged }
+import ./format
 import ./moves
 import ./record { Code, long_code, min_copy_size }
-import ./sprint { Place }
+import ./sprint { Place, is_reached }
 
 // If a block's copies are this long on average, many of them need two rows. Then moving two every
 // time costs less than guessing wrong.
@@ -16,6 +17,10 @@ const long_average = 16
 // Fills all of the output, or fails. The body is the block's literals, and then its records.
 pub fn unpack(body: [u8], literals_size: Size, edit output: [u8]) fails Damaged {
   require literals_size <= body.size
+  proved require (body.size - literals_size) % record.size == 0
+  spec original = format.unpacked(body[..literals_size], body[literals_size..], (old output).size)
+  claim if succeeds { output == original }
+  claim if fails reason { original fails reason }
 
   if literals_size == body.size {
     finish(body, edit output)
@@ -29,14 +34,26 @@ pub fn unpack(body: [u8], literals_size: Size, edit output: [u8]) fails Damaged 
 
 simd fn unpack_by<rows>(body: [u8], literals_size: Size, edit output: [u8]) fails Damaged {
   require literals_size <= body.size
+  proved require (body.size - literals_size) % record.size == 0
+  spec original = format.unpacked(body[..literals_size], body[literals_size..], (old output).size)
+  claim if succeeds { output == original }
+  claim if fails reason { original fails reason }
 
   var place = Place { unread: body.size, used: 0, at: 0 }
   loop {
+    invariant is_reached(body, literals_size, output, place), not place.is_past_run
+
     stop = sprint.decode<rows>(body, literals_size, edit output, place)
     if stop.unread < literals_size + record.size {
       return finish(body[stop.used..literals_size], edit output[stop.at..])
     }
 
+    proof format.first_refusal_counts(
+      body[..literals_size],
+      body[literals_size..],
+      stop.unread - record.size - literals_size,
+      output.size,
+    )
     place = decode_one(body, literals_size, edit output, stop)
   }
 }
@@ -47,8 +64,18 @@ simd fn decode_one(body: [u8], literals_size: Size, edit output: [u8], start: Pl
     fails Damaged {
   require start.used <= literals_size, literals_size + record.size <= start.unread <= body.size
   require start.at <= output.size
+  proved require is_reached(body, literals_size, output, start)
+  spec records = body[start.unread - record.size..]
   claim if succeeds {
     result.unread < start.unread and result.used <= literals_size and result.at <= output.size
+  }
+
+  claim if succeeds {
+    is_reached(body, literals_size, output, result) and not result.is_past_run
+  }
+
+  claim if fails reason {
+    format.after_records(body[..literals_size], records, output.size) fails reason
   }
 
   literals = body[..literals_size]
@@ -67,6 +94,7 @@ simd fn decode_one(body: [u8], literals_size: Size, edit output: [u8], start: Pl
   if next.distance > at { fail :copy_before_start }
   if size > output.size - at { fail :copy_past_end }
   moves.copy_back(edit output, at, next.distance, size)
+  proof format.copy_gives(output, at, at + size, next.distance)
   Place { unread, used, at: at + size }
 }
 
@@ -78,6 +106,10 @@ inline fn finish(literals: [u8], edit output: [u8]) fails Damaged {
 
 // Returns the length that a code stands for, and moves `used` past its varint if it has one.
 inline fn read_length(code: Code, literals: [u8], edit used: Size) -> Int fails Damaged {
+  proved require used <= literals.size
+  claim if succeeds { format.length_at(literals, old used, code) == (result, used) }
+  claim if fails reason { format.length_at(literals, old used, code) fails reason }
+
   if code < long_code { return code }
 
   var end: Int = used

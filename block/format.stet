@@ -2,6 +2,8 @@
 // stated in these terms. They use none of its code or constants, so that a slip there can't be here
 // too.
 
+part proofs/format
+
 import leb128
 import ./damage { Damaged }
 
@@ -34,6 +36,88 @@ pub spec fn number(bytes: [u8], at: Int, width: Int) -> Int {
   require 0 <= at <= at + width <= bytes.size
 
   little_endian(bytes[at..at + width])
+}
+
+// The original bytes of a block that has nothing after it.
+pub spec fn decoded(block: [u8]) -> [u8] fails Damaged {
+  parts = layout(block)
+  if parts.block_size < block.size { fail :trailing_bytes }
+  unpacked(
+    block[parts.literals_start..parts.records_start],
+    block[parts.records_start..],
+    parts.original_size,
+  )
+}
+
+// The literals that no record takes come last, and that has to give exactly the original size.
+pub spec fn unpacked(literals: [u8], records: [u8], original_size: Int) -> [u8] fails Damaged {
+  done = after_records(literals, records, original_size)
+  output = done.output + literals[done.used..]
+  if output.size != original_size { fail :bad_literals }
+  output
+}
+
+// How many bytes of the literals have been taken, and what has been output.
+pub spec data Progress { used: Int, output: List<u8> }
+
+// Records are stored last first, so the one at the front is decoded after all the others.
+pub spec fn after_records(literals: [u8], records: [u8], original_size: Int) -> Progress
+    fails Damaged {
+  decreases records.size
+  claim if succeeds { 0 <= result.used <= literals.size }
+
+  if records.size < 3 { return Progress { used: 0, output: [] } }
+  before = after_records(literals, records[3..], original_size)
+  between = after_run(literals, Int(records[0]) % 16, original_size, before)
+  distance = 1 + Int(records[1]) + 256 * Int(records[2])
+  after_copy(literals, Int(records[0]) / 16, distance, original_size, between)
+}
+
+pub spec fn after_run(literals: [u8], code: Int, original_size: Int, before: Progress) -> Progress
+    fails Damaged {
+  require 0 <= code, 0 <= before.used <= literals.size
+
+  (size, start) = length_at(literals, before.used, code)
+  if start + size > literals.size or before.output.size + size > original_size {
+    fail :bad_literals
+  }
+
+  Progress { used: start + size, output: before.output + literals[start..start + size] }
+}
+
+pub spec fn after_copy(
+  literals: [u8],
+  code: Int,
+  distance: Int,
+  original_size: Int,
+  before: Progress,
+) -> Progress fails Damaged {
+  require 0 <= code, 1 <= distance, 0 <= before.used <= literals.size
+
+  (length, used) = length_at(literals, before.used, code)
+  if distance > before.output.size { fail :copy_before_start }
+  if before.output.size + 4 + length > original_size { fail :copy_past_end }
+  Progress { used, output: with_copy(before.output, distance, 4 + length) }
+}
+
+// A copy is made a byte at a time, so one that's longer than its distance reads its own bytes.
+pub spec fn with_copy(output: [u8], distance: Int, size: Int) -> [u8] {
+  require 1 <= distance <= output.size, 0 <= size
+  claim result.size == output.size + size
+
+  if size == 0 { return output }
+  before = with_copy(output, distance, size - 1)
+  before + [before[before.size - distance]]
+}
+
+// The length that a record's four bits stand for, and where the literals go on after its varint.
+pub spec fn length_at(literals: [u8], at: Int, code: Int) -> (Int, Int) fails Damaged {
+  require 0 <= at <= literals.size
+
+  if code < 15 { return (code, at) }
+  (extra, varint_size) = (leb128.first(literals[at..]), leb128.end(literals[at..], 0))
+  if varint_size == 0 or extra > 1 << 56 { fail :bad_length }
+  (15 + Int(extra), at + varint_size)
 }
 
 // The varint that a length puts among the literals, if it's written as shortly as it can be. A
