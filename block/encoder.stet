@@ -84,6 +84,7 @@ inline fn pack_with_table<bits>(input: [u8], edit body: [u8], is_near: Bool) -> 
       }
 
       hit = Hit { at, from }
+      proof repeats.hit_matches(input, hit)
       end = repeats.end_of(input, hit)
 
       // The positions inside a repeat aren't visited. Noting one near its end finds more repeats.

@@ -1,6 +1,9 @@
 // Follows a repeat in both directions, from the place where a probe hit it. One compare each way is
 // usually enough, so the loops are kept in functions of their own.
 
+part proofs/repeats
+
+import ./format { is_copy }
 import ./record { max_distance, min_copy_size }
 
 pub const word_size = 8
@@ -15,8 +18,11 @@ pub data Hit { at: Size, from: Size } where from < at <= from + max_distance
 pub inline fn start_of(input: [u8], hit: Hit, run_start: Size) -> Size {
   require run_start <= hit.at <= input.size
   claim run_start <= result <= hit.at
+  claim is_copy(input, result, hit.at, hit.at - hit.from)
+  claim result == run_start or not is_copy(input, result - 1, hit.at, hit.at - hit.from)
 
   if hit.from >= word_size {
+    proof words_agree(input, hit.at - word_size, hit.from - word_size)
     difference = input.load_le64(hit.at - word_size) ^ input.load_le64(hit.from - word_size)
     if difference != 0 {
       return max(hit.at - difference.leading_zeros() / 8, run_start)
@@ -29,10 +35,15 @@ pub inline fn start_of(input: [u8], hit: Hit, run_start: Size) -> Size {
 fn follow_backward(input: [u8], hit: Hit, run_start: Size) -> Size {
   require run_start <= hit.at <= input.size
   claim run_start <= result <= hit.at
+  claim is_copy(input, result, hit.at, hit.at - hit.from)
+  claim result == run_start or not is_copy(input, result - 1, hit.at, hit.at - hit.from)
 
   distance = hit.at - hit.from
   var at: Size = hit.at
   while at >= distance + word_size {
+    invariant is_copy(input, at, hit.at, distance)
+
+    proof words_agree(input, at - word_size, at - word_size - distance)
     difference = input.load_le64(at - word_size) ^ input.load_le64(at - word_size - distance)
     at -= difference.leading_zeros() / 8
     if difference != 0 or at <= run_start { return max(at, run_start) }
@@ -45,11 +56,15 @@ fn follow_backward(input: [u8], hit: Hit, run_start: Size) -> Size {
 // Returns where the repeat ends.
 pub inline fn end_of(input: [u8], hit: Hit) -> Size {
   require hit.at + min_copy_size <= input.size
+  proved require is_copy(input, hit.at, hit.at + min_copy_size, hit.at - hit.from)
   claim hit.at + min_copy_size <= result <= input.size
+  claim is_copy(input, hit.at, result, hit.at - hit.from)
+  claim not is_copy(input, hit.at, result + 1, hit.at - hit.from)
 
   at = hit.at + min_copy_size
   if at + row_size <= input.size {
     found = differences(input, at, hit.from + min_copy_size)
+    proof lowest_bit(found)
     if found != 0 { return at + found.trailing_zeros() }
   }
 
@@ -58,16 +73,25 @@ pub inline fn end_of(input: [u8], hit: Hit) -> Size {
 
 simd fn follow_forward(input: [u8], start: Size, distance: Size) -> Size {
   require distance <= start <= input.size
+  proved require distance >= 1
   claim start <= result <= input.size
+  claim is_copy(input, start, result, distance)
+  claim result == input.size or input[result] != input[result - distance]
 
   var at: Size = start
   while at + row_size <= input.size {
+    invariant is_copy(input, start, at, distance)
+
     found = differences(input, at, at - distance)
+    proof lowest_bit(found)
     if found != 0 { return at + found.trailing_zeros() }
     at += row_size
   }
 
   while at + word_size <= input.size {
+    invariant is_copy(input, start, at, distance)
+
+    proof words_agree(input, at, at - distance)
     difference = input.load_le64(at) ^ input.load_le64(at - distance)
     if difference != 0 { return at + difference.trailing_zeros() / 8 }
     at += word_size
@@ -80,6 +104,7 @@ simd fn follow_forward(input: [u8], start: Size, distance: Size) -> Size {
 // Returns a bit for each place where the two rows differ.
 inline fn differences(input: [u8], a: Size, b: Size) -> u32 {
   require a + row_size <= input.size, b + row_size <= input.size
+  claim every k in 0..row_size { has_bit32(result, k) == (input[a + k] != input[b + k]) }
 
   var found: u32 = 0
   for k in 0..row_size {
