@@ -37,6 +37,9 @@ pub fn compress(input: [u8], edit output: [u8]) -> Size fails OutputTooSmall {
   claim if fails OutputTooSmall { needed } { needed == input.size + 8 }
   claim if succeeds { output[input.size + 8..] == (old output)[input.size + 8..] }
 
+  // By the format's rules, the block decodes to the input.
+  claim if succeeds { format.decoded(output[..result]) == input }
+
   // The header gives the block's size and the input's, whatever follows it in the buffer.
   claim if succeeds {
     sizes(output) == Sizes { block: result, original: input.size }

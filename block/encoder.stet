@@ -1,5 +1,6 @@
 // Finds an input's repeats, with one probe of a small hash table at each position that it visits.
 
+import ./format
 import ./pace { Stride, misses_per_stride }
 import ./record { max_distance }
 import ./repeats { Hit, word_size }
@@ -27,6 +28,7 @@ const cache_line = 64
 // Writes the input's literals and records at the start of `body`. Returns none if they don't fit.
 pub fn pack(input: [u8], edit body: [u8]) -> Body? {
   claim if result is some(done) { done.size() <= body.size }
+  claim if result is some(done) { done.gives(body, input) }
 
   if input.size <= small_size {
     pack_near<small_table_bits>(input, edit body)
@@ -42,12 +44,14 @@ pub fn pack(input: [u8], edit body: [u8]) -> Body? {
 simd fn pack_near<bits>(input: [u8], edit body: [u8]) -> Body? {
   require input.size <= max_distance
   claim if result is some(done) { done.size() <= body.size }
+  claim if result is some(done) { done.gives(body, input) }
 
   pack_with_table<bits>(input, edit body, is_near: true)
 }
 
 simd fn pack_far(input: [u8], edit body: [u8]) -> Body? {
   claim if result is some(done) { done.size() <= body.size }
+  claim if result is some(done) { done.gives(body, input) }
 
   pack_with_table<table_bits>(input, edit body, is_near: false)
 }
@@ -55,6 +59,7 @@ simd fn pack_far(input: [u8], edit body: [u8]) -> Body? {
 inline fn pack_with_table<bits>(input: [u8], edit body: [u8], is_near: Bool) -> Body? {
   require not is_near or input.size <= max_distance
   claim if result is some(done) { done.size() <= body.size }
+  claim if result is some(done) { done.gives(body, input) }
 
   for line in 0..min(input.size, lookahead) by cache_line { input.prefetch(line) }
 
@@ -68,12 +73,14 @@ inline fn pack_with_table<bits>(input: [u8], edit body: [u8], is_near: Bool) -> 
   while at < probes_end {
     invariant every low_bits in table { low_bits < at }
     invariant run_start <= min(at, input.size), gap.end <= body.size
+    invariant writer.has_written(body, gap, input, run_start)
 
     // Misses aren't counted, since it's known where this stride's last one would be.
     var stride_end = min(at + stride * misses_per_stride, probes_end)
     while at < stride_end {
       invariant every low_bits in table { low_bits < at }
       invariant run_start <= min(at, input.size), gap.end <= body.size, stride_end <= probes_end
+      invariant writer.has_written(body, gap, input, run_start)
 
       word = input.load_le64(at)
       low_bits = replace(edit table[slot_for<bits>(word)], u16.wrap(at))
@@ -102,6 +109,7 @@ inline fn pack_with_table<bits>(input: [u8], edit body: [u8], is_near: Bool) -> 
     stride = pace.next(stride)
   }
 
+  proof format.last_literals(body[..gap.start], body[gap.end..], input, run_start)
   writer.finish(input[run_start..], edit body, gap)
 }
 

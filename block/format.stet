@@ -126,6 +126,26 @@ pub spec fn varint_of(length: Int) -> [u8] {
   if length < 15 { [] } else { leb128.encoding(length - 15) }
 }
 
+// The three bytes of the record for a run and a copy of these sizes.
+pub spec fn record_of(run: Int, copy_size: Int, distance: Int) -> [u8] {
+  require 0 <= run, 4 <= copy_size, 1 <= distance <= 65_536
+
+  [
+    u8(min(run, 15) + 16 * min(copy_size - 4, 15)),
+    u8((distance - 1) % 256),
+    u8((distance - 1) / 256),
+  ]
+}
+
+// Whether these records take all of these literals, and give the input's first `end` bytes.
+pub spec fn gives_prefix(literals: [u8], records: [u8], input: [u8], end: Int) -> Bool {
+  opaque
+  0 <= end <= input.size
+    and records.size % 3 == 0
+    and after_records(literals, records, input.size) returns done
+    and done == Progress { used: literals.size, output: input[..end] }
+}
+
 // Whether each byte from `start` to `end` is the same as the one that's `distance` before it.
 pub spec fn is_copy(bytes: [u8], start: Int, end: Int, distance: Int) -> Bool {
   1 <= distance <= start <= end <= bytes.size

@@ -19,12 +19,70 @@ pub data Body { literals_size: Size, record_count: Size }
 
 pub fn Body.size(self) -> Int { @literals_size + record.size * @record_count }
 
+// Whether what's on the two sides of the gap decodes to the input's first `end` bytes.
+pub spec fn has_written(body: [u8], gap: Gap, input: [u8], end: Int) -> Bool {
+  gap.end <= body.size and format.gives_prefix(body[..gap.start], body[gap.end..], input, end)
+}
+
+// Whether the finished body at the start of these bytes decodes to the input.
+pub spec fn Body.gives(self, body: [u8], input: [u8]) -> Bool {
+  @size() <= body.size
+    and format.unpacked(
+      body[..@literals_size],
+      body[@literals_size..@size()],
+      input.size,
+    ) returns original
+    and original == input
+}
+
+// Whether one record and its literals have gone into the gap, and nothing outside it has changed.
+spec fn is_added(
+  before: [u8],
+  gap: Gap,
+  body: [u8],
+  left: Gap,
+  run: [u8],
+  copy_length: Size,
+  distance: Distance,
+) -> Bool {
+  gap.end <= before.size
+    and left.end <= body.size
+    and body[..left.start]
+      == before[..gap.start] + (format.varint_of(run.size) + run + format.varint_of(copy_length))
+    and body[left.end..]
+      == format.record_of(run.size, copy_length + 4, distance) + before[gap.end..]
+}
+
 // Writes the literals from `run_start` up to the repeat, and the record for both. Returns the gap
 // that's left, or none if they don't fit.
 pub inline fn add(input: [u8], run_start: Size, repeat: Repeat, edit body: [u8], gap: Gap) -> Gap? {
   require run_start <= repeat.start, repeat.end <= input.size, gap.end <= body.size
+  proved require has_written(body, gap, input, run_start)
+  proved require format.is_copy(input, repeat.start, repeat.end, repeat.distance)
   claim if result is some(left) { left.end <= body.size }
+  claim if result is some(left) {
+    is_added(
+      old body,
+      gap,
+      body,
+      left,
+      input[run_start..repeat.start],
+      repeat.end - repeat.start - 4,
+      repeat.distance,
+    )
+  }
 
+  claim if result is some(left) { has_written(body, left, input, repeat.end) }
+
+  proof format.one_more_record(
+    body[..gap.start],
+    body[gap.end..],
+    input,
+    run_start,
+    repeat.start,
+    repeat.end,
+    repeat.distance,
+  )
   run = repeat.start - run_start
   copy_length = repeat.end - repeat.start - min_copy_size
 
@@ -60,6 +118,9 @@ fn add_exactly(
 ) -> Gap? {
   require gap.end <= body.size
   claim if result is some(left) { left.end <= body.size }
+  claim if result is some(left) {
+    is_added(old body, gap, body, left, run, copy_length, distance)
+  }
 
   end = try Size.of(gap.end - record.size)
   at = try put_length(edit body[..end], gap.start, run.size)
@@ -80,6 +141,10 @@ fn add_exactly(
 pub fn finish(tail: [u8], edit body: [u8], gap: Gap) -> Body? {
   require gap.end <= body.size
   claim if result is some(done) { done.size() <= body.size }
+  claim if result is some(done) { body[..done.literals_size] == (old body)[..gap.start] + tail }
+  claim if result is some(done) and (body.size - gap.end) % record.size == 0 {
+    body[done.literals_size..done.size()] == (old body)[gap.end..]
+  }
 
   if tail.size > gap.end - gap.start { return none }
   literals_size = gap.start + tail.size

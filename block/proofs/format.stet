@@ -23,3 +23,91 @@ pub proof fn first_refusal_counts(literals: [u8], records: [u8], later: Int, ori
     first_refusal_counts(literals, records[3..], later - 3, original_size)
   }
 }
+
+// A run and a true repeat, written as the format says, carry the output on to the repeat's end.
+pub proof fn one_more_record(
+  literals: [u8],
+  records: [u8],
+  input: [u8],
+  run_start: Int,
+  start: Int,
+  end: Int,
+  distance: Int,
+) {
+  require gives_prefix(literals, records, input, run_start), is_copy(input, start, end, distance)
+  require 0 <= run_start <= start, start + 4 <= end, distance <= 65_536, input.size <= 1 << 56
+
+  spec run = start - run_start
+  spec more = varint_of(run) + input[run_start..start] + varint_of(end - start - 4)
+  spec all_records = record_of(run, end - start, distance) + records
+  claim gives_prefix(literals + more, all_records, input, end)
+
+  all = literals + more
+  used = literals.size + varint_of(run).size + run
+  more_literals(literals, more, records, input.size)
+  length_reads_back(all, literals.size, run)
+  length_reads_back(all, used, end - start - 4)
+  copy_gives(input, start, end, distance)
+  prove all_records[3..] == records
+  prove after_run(all, min(run, 15), input.size, Progress {
+    used: literals.size,
+    output: input[..run_start],
+  }) == Progress { used, output: input[..start] }
+
+  prove after_copy(all, min(end - start - 4, 15), distance, input.size, Progress {
+    used,
+    output: input[..start],
+  }) == Progress { used: all.size, output: input[..end] }
+}
+
+// The rest of the input can follow as literals.
+pub proof fn last_literals(literals: [u8], records: [u8], input: [u8], end: Int) {
+  require 0 <= end <= input.size, gives_prefix(literals, records, input, end)
+  claim records.size % 3 == 0, unpacked(literals + input[end..], records, input.size) == input
+
+  more_literals(literals, input[end..], records, input.size)
+}
+
+// Records that were accepted don't look at literals that are added later.
+proof fn more_literals(literals: [u8], more: [u8], records: [u8], original_size: Int) {
+  decreases records.size
+  claim if after_records(literals, records, original_size) returns done {
+    after_records(literals + more, records, original_size) == done
+  }
+
+  if records.size >= 3 and after_records(literals, records[3..], original_size) returns before {
+    more_literals(literals, more, records[3..], original_size)
+    length_ignores_more(literals, more, before.used, Int(records[0]) % 16)
+    if after_run(literals, Int(records[0]) % 16, original_size, before) returns between {
+      length_ignores_more(literals, more, between.used, Int(records[0]) / 16)
+    }
+  }
+}
+
+proof fn length_ignores_more(literals: [u8], more: [u8], at: Int, code: Int) {
+  require 0 <= at <= literals.size
+  claim if length_at(literals, at, code) returns length {
+    length_at(literals + more, at, code) == length
+  }
+
+  prove (literals + more)[at..] == literals[at..] + more
+
+  varint_ignores_more(literals[at..], more)
+}
+
+proof fn varint_ignores_more(bytes: [u8], more: [u8]) {
+  claim every i in 0..10 {
+    if leb128.end(bytes, i) > 0 { leb128.end(bytes + more, i) == leb128.end(bytes, i) }
+  }
+
+  claim every size in 0..=bytes.size {
+    leb128.value(bytes + more, size) == leb128.value(bytes, size)
+  }
+}
+
+proof fn length_reads_back(literals: [u8], at: Int, length: Int) {
+  require 0 <= length <= 1 << 56, appears_at(literals, varint_of(length), at)
+  claim length_at(literals, at, min(length, 15)) == (length, at + varint_of(length).size)
+
+  if length >= 15 { leb128.reads_back(literals[at..], u64(length - 15)) }
+}
