@@ -1,4 +1,5 @@
-import ./tests/helpers { compressed, decompressed }
+import ./proved
+import ./tests/helpers { compressed, decompressed, noise }
 import ./tests/model { Step, packed_block }
 
 test "a plain block, worked by hand" {
@@ -43,6 +44,18 @@ test "the first block's sizes can be read, whatever follows it" (after: List<u8>
   block = compressed(input)
   expect sizes(block + after) == Sizes { block: block.size, original: input.size }
   for size in 0..block.size { expect sizes(block[..size]) fails Damaged.truncated }
+}
+
+// A proof says nothing about a call that a rule's `require` keeps out. This shows that real calls
+// get through.
+test "the rules in proved.stet can be run" (pattern: List<u8>, second: List<u8>) {
+  first = pattern.repeat(5)
+  var store = noise(first.size + second.size + 16), output = noise(first.size + second.size)
+  expect proved.comes_back(first, edit store, edit output)
+  expect proved.come_back_in_turn(first, second, edit store, edit output)
+
+  var other = noise(output.size, seed: 2)
+  expect proved.ignores_old_contents(compressed(first), edit output, edit other)
 }
 
 test "a tiny block that says it's enormous is refused, however much it would give" {

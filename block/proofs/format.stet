@@ -105,7 +105,8 @@ proof fn varint_ignores_more(bytes: [u8], more: [u8]) {
   }
 }
 
-proof fn length_reads_back(literals: [u8], at: Int, length: Int) {
+// A length is read as it was written.
+pub proof fn length_reads_back(literals: [u8], at: Int, length: Int) {
   require 0 <= length <= 1 << 56, appears_at(literals, varint_of(length), at)
   claim length_at(literals, at, min(length, 15)) == (length, at + varint_of(length).size)
 

@@ -1,0 +1,90 @@
+// Rules about several calls of the package. Each is proved for all arguments, so for buffers of any
+// size that hold anything. This isn't a pub module, so users can't import it.
+
+must not panic
+
+import ./block/format
+import ./squeeze { Sizes }
+
+// Decompressing undoes compressing.
+pub fn comes_back(input: [u8], edit store: [u8], edit output: [u8]) -> Bool {
+  require store.size >= input.size + 8, output.size >= input.size
+  claim succeeds and result
+
+  block_size = squeeze.compress(input, edit store)
+  size = squeeze.decompress(store[..block_size], edit output)
+  output[..size] == input
+}
+
+// Two blocks that are stored end to end can be told apart by `sizes`, and both come back.
+pub fn come_back_in_turn(first: [u8], second: [u8], edit store: [u8], edit output: [u8]) -> Bool {
+  require store.size >= first.size + 8 + second.size + 8, output.size >= first.size + second.size
+  claim succeeds and result
+
+  middle = squeeze.compress(first, edit store)
+  spec with_first = store
+  end = middle + squeeze.compress(second, edit store[middle..])
+  proof sizes_ignore_what_follows(with_first, store)
+
+  head = squeeze.sizes(store)
+  tail = squeeze.sizes(store[head.block..])
+  _ = squeeze.decompress(store[..head.block], edit output[..head.original])
+  _ = squeeze.decompress(store[head.block..][..tail.block], edit output[head.original..])
+  head == Sizes { block: middle, original: first.size }
+    and tail == Sizes { block: end - middle, original: second.size }
+    and output[..first.size] == first
+    and output[first.size..][..second.size] == second
+}
+
+// A block has the same sizes whatever comes after it.
+pub proof fn sizes_ignore_what_follows(bytes: [u8], other: [u8]) {
+  claim if squeeze.sizes(bytes) returns given and other.starts_with(bytes[..given.block]) {
+    squeeze.sizes(other) == given
+  }
+}
+
+// What a buffer held before can't show in a result, or decide whether a block is refused.
+pub fn ignores_old_contents(block: [u8], edit one: [u8], edit other: [u8]) -> Bool {
+  require one.size == other.size
+  claim result
+
+  size = squeeze.decompress(block, edit one) catch _ { -1 }
+  other_size = squeeze.decompress(block, edit other) catch _ { -1 }
+  size == other_size and (size < 0 or one[..size] == other[..size])
+}
+
+// A record whose copy reaches before the start or past the end spoils its block, whatever records
+// come before and after it. `decompress` claims to refuse all that the format does.
+pub proof fn stray_copy_is_refused(
+  literals: [u8],
+  earlier: [u8],
+  later: [u8],
+  original_size: Int,
+  run: [u8],
+  copy_size: Size,
+  distance: Size,
+) {
+  require later.size % 3 == 0, run.size <= 1 << 56, copy_size >= 4, 1 <= distance <= 65_536
+
+  spec written = format.varint_of(run.size) + run + format.varint_of(copy_size - 4)
+  spec records = later + (format.record_of(run.size, copy_size, distance) + earlier)
+  claim if format.after_records(literals, earlier, original_size) returns done
+      and appears_at(literals, written, done.used) {
+    start = done.output.size + run.size
+    if start - distance < 0 or start + copy_size > original_size {
+      format.unpacked(literals, records, original_size) fails
+    }
+  }
+
+  if format.after_records(literals, earlier, original_size) returns done
+      and appears_at(literals, written, done.used) {
+    format.length_reads_back(literals, done.used, run.size)
+    format.length_reads_back(
+      literals,
+      done.used + format.varint_of(run.size).size + run.size,
+      copy_size - 4,
+    )
+    prove records[later.size..][3..] == earlier
+    format.first_refusal_counts(literals, records, later.size, original_size)
+  }
+}
