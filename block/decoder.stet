@@ -41,6 +41,7 @@ simd fn unpack_by<rows>(body: [u8], literals_size: Size, edit output: [u8]) fail
 
   var place = Place { unread: body.size, used: 0, at: 0 }
   loop {
+    // The output so far is the format's, and the next record hasn't been started.
     invariant is_reached(body, literals_size, output, place), not place.is_past_run
 
     stop = sprint.decode<rows>(body, literals_size, edit output, place)

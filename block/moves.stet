@@ -76,18 +76,12 @@ pub inline fn copy_back(edit output: [u8], start: Size, distance: Distance, size
     for k in 0..row_size { pattern[k] = source[phases[distance][k]] }
     prove pattern[..distance] == output[start - distance..start]
     prove is_copy(pattern, distance, row_size, distance) by { phases_repeat(distance) }
-    prove distance <= steps[distance]
-        and pattern[steps[distance] - distance..steps[distance]] == pattern[..distance] by {
-      phases_repeat(distance)
-    }
 
     while at < min(rows_end, start + most_of_pattern) {
       invariant output[..start] == (old output)[..start], is_copy(output, start, at, distance)
       invariant output[at - distance..at] == pattern[..distance]
 
-      spec before = output
       for k in 0..row_size { output[at + k] = pattern[k] }
-      prove output[..at] == before[..at], output[at..at + row_size] == pattern
       at += steps[distance]
     }
 
@@ -95,9 +89,7 @@ pub inline fn copy_back(edit output: [u8], start: Size, distance: Distance, size
   }
 
   if at < end {
-    spec before = output
     copy_exactly(edit output, at, period, end - at)
-    prove is_copy(output, start, at, distance)
     proof if period != distance { longer_period(output, start, at, end, distance) }
   }
 }

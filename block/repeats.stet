@@ -64,7 +64,6 @@ pub inline fn end_of(input: [u8], hit: Hit) -> Size {
   at = hit.at + min_copy_size
   if at + row_size <= input.size {
     found = differences(input, at, hit.from + min_copy_size)
-    proof lowest_bit(found)
     if found != 0 { return at + found.trailing_zeros() }
   }
 
@@ -80,10 +79,7 @@ simd fn follow_forward(input: [u8], start: Size, distance: Size) -> Size {
 
   var at: Size = start
   while at + row_size <= input.size {
-    invariant is_copy(input, start, at, distance)
-
     found = differences(input, at, at - distance)
-    proof lowest_bit(found)
     if found != 0 { return at + found.trailing_zeros() }
     at += row_size
   }

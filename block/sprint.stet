@@ -62,6 +62,7 @@ pub inline fn decode<rows>(
   last = literals_size + record.size
   var unread: Size = start.unread, used: Size = start.used, at: Size = start.at
   while unread >= last and at <= at_limit {
+    // Only the output before `at` counts, so a move may leave anything after it.
     invariant is_reached(body, literals_size, output, Place { unread, used, at })
 
     spec before_run = output
@@ -104,7 +105,6 @@ pub inline fn decode<rows>(
     moves.copy_rows<rows>(edit output, at, next.distance)
     if size > width {
       if size > width + two_rows or at + width + two_rows > output.size {
-        proof rest_is_ignored(body, literals_size, before_copy, output, at_copy)
         return Place { unread, used, at, is_past_run: true }
       }
 

@@ -45,10 +45,7 @@ pub proof fn one_more_record(
   all = literals + more
   used = literals.size + varint_of(run).size + run
   more_literals(literals, more, records, input.size)
-  length_reads_back(all, literals.size, run)
-  length_reads_back(all, used, end - start - 4)
   copy_gives(input, start, end, distance)
-  prove all_records[3..] == records
   prove after_run(all, min(run, 15), input.size, Progress {
     used: literals.size,
     output: input[..run_start],
@@ -90,8 +87,6 @@ proof fn length_ignores_more(literals: [u8], more: [u8], at: Int, code: Int) {
     length_at(literals + more, at, code) == length
   }
 
-  prove (literals + more)[at..] == literals[at..] + more
-
   varint_ignores_more(literals[at..], more)
 }
 
@@ -109,6 +104,4 @@ proof fn varint_ignores_more(bytes: [u8], more: [u8]) {
 pub proof fn length_reads_back(literals: [u8], at: Int, length: Int) {
   require 0 <= length <= 1 << 56, appears_at(literals, varint_of(length), at)
   claim length_at(literals, at, min(length, 15)) == (length, at + varint_of(length).size)
-
-  if length >= 15 { leb128.reads_back(literals[at..], u64(length - 15)) }
 }

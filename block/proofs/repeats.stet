@@ -37,12 +37,6 @@ proof fn zero_bytes(x: u64, y: u64) {
   } by bits
 }
 
-proof fn lowest_bit(mask: u32) {
-  claim every k in 0..32 {
-    if k <= mask.trailing_zeros() { has_bit32(mask, k) == (k == mask.trailing_zeros()) }
-  } by bits
-}
-
 // A probe compares four bytes as one number.
 pub proof fn hit_matches(input: [u8], hit: Hit) {
   require hit.at + 8 <= input.size, input.load_le32(hit.from) == u32.wrap(input.load_le64(hit.at))

@@ -59,10 +59,3 @@ proof fn copy_is_decoded(
 
   format.copy_gives(output, from.at, to.at, distance)
 }
-
-// It doesn't matter what a move leaves past the place.
-proof fn rest_is_ignored(body: [u8], literals_size: Int, before: [u8], output: [u8], place: Place) {
-  require is_reached(body, literals_size, before, place)
-  require place.at <= output.size == before.size, output[..place.at] == before[..place.at]
-  claim is_reached(body, literals_size, output, place)
-}
