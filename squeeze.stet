@@ -23,7 +23,11 @@ pub OutputTooSmall is Shown {
 }
 
 // The most that an input of this size can take as a block, which is 8 bytes more.
-pub fn max_compressed_size(input_size: Size) -> Int { input_size + header.max_plain_size }
+pub fn max_compressed_size(input_size: Size) -> Int {
+  claim result == input_size + 8
+
+  input_size + header.max_plain_size
+}
 
 // Writes the input as one block at the start of `output`, and returns the block's size.
 //
