@@ -1,5 +1,7 @@
 # The block format
 
+[block/format.stet](block/format.stet) says the same for the prover, so change the two together.
+
 A block starts with a *tag* byte. Its low three bits are a *width*, from 0 to 7, which is how many bytes each number in the header takes. Numbers are little-endian. The compressor uses the smallest width that holds the original size, and the decoder accepts any.
 
 ## A plain block

@@ -13,9 +13,12 @@
 5. Decoding never hands me what my buffer held before, and leaves the rest of my buffer alone.
 6. Neither direction allocates.
 7. Data that won't shrink is passed over quickly, and repeats that come after it are still found.
+8. A buffer that's too small isn't written. Compressing changes nothing past the worst case, and a damaged block changes nothing past the original size that it gives.
+9. The sizes in a block's header are the ones that compressing and decompressing return, whatever follows the block.
 
 ## Other rules
 - The stride starts at 1 byte and grows by 1 after every 64 misses. Past 64 bytes it drops to 32 and grows again, and any repeat sets it back to 1.
 - A repeat of under 6 bytes is seldom found, and none is looked for in an input's last 7 bytes.
+- A block's header is checked first, then my buffer's size, and then its records in order. So a block with a damaged record is reported as `OutputTooSmall` if it wouldn't fit either.
 - The same input always gives the same block.
 - The decoder accepts a header or a varint that is wider than it needs to be, and a packed block that saves nothing.

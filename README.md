@@ -48,14 +48,26 @@ To time your own files, build `stet build bench/main.stet -o tmp/bench`, and run
 [bench/load.stet](bench/load.stet) times a mixed load of 1 GiB, in blocks from 100 bytes to 4 MiB. There it takes about 1.7 s to compress every block, and 0.85 s to decompress each four times. Build it the same way, and give it three files of at least 4 MiB: English text, source code and executable code.
 
 ## What's proved
-- No input or block can make a call panic, loop forever, or read or write outside the buffers that it's given.
-- `compress` succeeds whenever `output` holds the worst case, and otherwise leaves it alone.
-- A block is at most 8 bytes larger than its input. If it isn't smaller, it's marked as plain and ends with the input itself.
-- When `decompress` succeeds, `output` is unchanged past the size that it returns.
-- `compress`, `decompress` and `sizes` never allocate. The compiler checks that for native builds of this package. `compress` keeps a table of up to 16 KiB on the stack.
+These hold of the tuned code, for every input and block, and whatever the buffers held before. The claims are in [squeeze.stet](squeeze.stet), and those about several calls are in [proved.stet](proved.stet).
+
+- **Every block decodes to its original bytes,** including copies that overlap themselves. `compress` succeeds whenever `output` holds the worst case, and `decompress` accepts its block whenever `output` holds the original.
+- **`decompress` does what the format says, on any bytes.** It accepts every sound block that fits, and gives exactly the format's bytes. It refuses every other, and a `Damaged` is the first fault that the format meets.
+- **A copy that reaches before the start or past the end is refused.** The end is the block's original size, even if `output` has more room.
+- **A result never includes what `output` held before,** and that has no effect on whether a block is refused.
+- **A block is at most 8 bytes larger than its input.** If it isn't smaller, it's marked as plain and ends with the input itself.
+- **The rest of your buffer is left alone.** Neither direction writes to a buffer that's too small, and `needed` is the size that it takes. `compress` changes nothing past the worst case. `decompress` changes nothing past the original size that the block gives, even if it's damaged, and nothing at all if `sizes` refuses it.
+- **Blocks can be stored end to end.** Whatever follows a block, `sizes` gives the size that `compress` returned for it, and the size that `decompress` returns.
+- **No input or block can make a call panic,** loop forever, or read or write outside the buffers that it's given.
+- **`compress`, `decompress` and `sizes` never allocate.** The compiler checks that for native builds of this package. `compress` keeps a table of up to 16 KiB on the stack.
+
+### Where the proofs stop
+- "The format" is [block/format.stet](block/format.stet), which restates FORMAT.md for the prover. That the two agree is only tested. The round trip, and the rules about your buffers, don't depend on that.
+- After a block is refused, `output` may hold anything up to the block's original size.
+- Nothing is proved about how well or how fast data shrinks. A compressor that stored every block plain would keep all of the rules above.
+- The proofs assume the claims of Stet's standard library. No rule relies on a check at run time.
 
 ## What's only tested
-- **Every block decodes to its original bytes,** including copies that overlap themselves. That's tested on generated inputs, on edge cases and on blocks of 256 MiB.
-- **A copy that reaches before the start or past the end is refused,** and a result never includes what the buffer held before. The decoder is compared with a slow one that's written from FORMAT.md, on sound and damaged blocks.
-- **The fast code gives a plain version's answers.** [tests/plain.stet](tests/plain.stet) does both directions a byte at a time. The package has to write the same blocks, and to refuse a damaged one for the same reason.
-- **Data with repeats shrinks.** The stride grows over noise, and repeats that come after it are still found.
+- **The format is the one in FORMAT.md.** The decoder is compared with a slow one that's written from that page, on sound and damaged blocks, and on blocks that were worked by hand.
+- **The same input always gives the same block.** [tests/plain.stet](tests/plain.stet) compresses a byte at a time, and the package has to write the same blocks. A script compares 10,000 of them, and pins their checksum.
+- **Data with repeats shrinks,** and a block is packed whenever the repeats that were found save a byte. The stride grows over noise, and repeats that come after it are still found.
+- **The built program works at a large size.** A script sends blocks of 256 MiB through it.
