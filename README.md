@@ -64,7 +64,7 @@ These hold of the tuned code, for every input and block, and whatever the buffer
 - "The format" is [block/format.stet](block/format.stet), which restates FORMAT.md for the prover. That the two agree is only tested. The round trip, and the rules about your buffers, don't depend on that.
 - After a block is refused, `output` may hold anything up to the block's original size.
 - Nothing is proved about how well or how fast data shrinks. A compressor that stored every block plain would keep all of the rules above.
-- The proofs assume the claims of Stet's standard library. No rule relies on a check at run time.
+- The proofs assume the claims of Stet's standard library. No rule is left to a guard, or to the code testing its own answer.
 
 ## What's only tested
 - **The format is the one in FORMAT.md.** The decoder is compared with a slow one that's written from that page, on sound and damaged blocks, and on blocks that were worked by hand.
