@@ -6,6 +6,11 @@ import squeeze
 const block_sizes = [256, 4096, 65_536, 4_194_304]
 const rounds = 20
 
+// The clock counts whole microseconds, so it can't time a much shorter round well.
+const shortest_round = 1ms
+
+type RoundTime = Duration where it >= shortest_round
+
 data Measurement { ratio: F64, compressing: Duration, decompressing: Duration }
 
 fn main() -> u8 {
@@ -63,6 +68,6 @@ fn best_time<E>(work: fn() fails E) -> Duration fails E {
   best
 }
 
-fn speed(size: Size, time: Duration) -> Text {
+fn speed(size: Size, time: RoundTime) -> Text {
   (F64(size) / time.float_seconds() / 1e6).to_fixed(0)
 }
