@@ -11,7 +11,8 @@ const shortest_round = 1ms
 
 type RoundTime = Duration where it >= shortest_round
 
-data Measurement { ratio: F64, compressing: Duration, decompressing: Duration }
+// The speeds are in MB/s.
+data Measurement { ratio: F64, compressing: F64, decompressing: F64 }
 
 fn main() -> u8 {
   if Env.args().is_empty() { return io.report(2, "usage: bench FILE...") }
@@ -26,8 +27,8 @@ fn main() -> u8 {
       Console.print(
         "{block_size}".pad_start(9)
           + result.ratio.to_fixed(2).pad_start(8)
-          + speed(input.size, result.compressing).pad_start(16)
-          + speed(input.size, result.decompressing).pad_start(18)
+          + result.compressing.to_fixed(0).pad_start(16)
+          + result.decompressing.to_fixed(0).pad_start(18)
       )
     }
   }
@@ -40,13 +41,13 @@ fn measure(input: [u8], block_size: Size) -> Measurement {
   var blocks = List.filled(pieces.sum(piece => squeeze.max_compressed_size(piece.size)), u8(0))
   var starts = List.filled(pieces.size + 1, 0), output = List.filled(input.size, u8(0))
 
-  compressing = best_time(() => {
+  compressing = best_speed(input.size, () => {
     for i, piece in pieces {
       starts[i + 1] = starts[i] + squeeze.compress(piece, edit blocks[starts[i]..])
     }
   })
 
-  decompressing = best_time(() => {
+  decompressing = best_speed(input.size, () => {
     for i in 0..pieces.size {
       _ = squeeze.decompress(blocks[starts[i]..starts[i + 1]], edit output[i * block_size..])
     }
@@ -56,18 +57,22 @@ fn measure(input: [u8], block_size: Size) -> Measurement {
   Measurement { ratio: F64(input.size) / F64(starts[pieces.size]), compressing, decompressing }
 }
 
-// The fastest round is the one that the machine's other work disturbed least.
-fn best_time<E>(work: fn() fails E) -> Duration fails E {
-  var best = 1h
-  for _ in 0..rounds {
+// The fastest round is the one that the machine's other work disturbed least. A round repeats the
+// work as often as it takes to be long enough.
+fn best_speed<E>(size: Size, work: fn() fails E) -> F64 fails E {
+  var best = 0.0, passes = 1, timed = 0
+  while timed < rounds {
     start = Clock.monotonic()
-    work()
-    best = min(best, Clock.monotonic() - start)
+    for _ in 0..passes { work() }
+    if RoundTime.of(Clock.monotonic() - start) is some(time) {
+      best = max(best, speed(size * passes, time))
+      timed += 1
+    } else {
+      passes *= 2
+    }
   }
 
   best
 }
 
-fn speed(size: Size, time: RoundTime) -> Text {
-  (F64(size) / time.float_seconds() / 1e6).to_fixed(0)
-}
+fn speed(size: Int, time: RoundTime) -> F64 { F64(size) / time.float_seconds() / 1e6 }
