@@ -127,6 +127,36 @@ test "an enormous length is refused at once" {
   expect decompressed([0x87].map(u8) + List.filled(21, u8(0xff)), 100) fails Damaged.truncated
 }
 
+test "a header can be wider than it needs to be" {
+  steps = [Step { run: "ab".bytes, size: 4, distance: 2 }]
+  expect decompressed(packed_block(7, steps, "c", width: each(1..=7)), 9) == "abababc".bytes
+}
+
+// A run of 15 and a copy of 19, with these varints to add to them.
+fn block_with_varints(run: [u8], copy_size: [u8]) -> List<u8> {
+  literals = concat([run, "0123456789abcde", copy_size])
+  concat([[u8(0x81), 34, u8(literals.size), 1], literals, [u8(0xff), 0, 0]])
+}
+
+test "a varint can be padded to ten bytes, and no further" {
+  size = each(1..=11)
+  padded = List.filled(size - 1, u8(0x80)) + [0]
+  block = each(block_with_varints(padded, [0]), block_with_varints([0], padded))
+  expect_as_modeled(block, 34)
+  if size <= 10 {
+    expect decompressed(block, 34) == "0123456789abcde{"e".repeat(19)}".bytes
+  } else {
+    expect decompressed(block, 34) fails Damaged.bad_length
+  }
+}
+
+test "a varint's tenth byte can't wrap it around to a small number" {
+  huge = List.filled(9, u8(0x80)) + [each(u8(1), 2, 0x40)]
+  block = each(block_with_varints(huge, [0]), block_with_varints([0], huge))
+  expect_as_modeled(block, 34)
+  expect decompressed(block, 34) fails Damaged.bad_length
+}
+
 test "the literals have to fill the output exactly" {
   steps = [Step { run: "ab".bytes, size: 4, distance: 2 }]
   expect decompressed(packed_block(7, steps, "c"), 9) == "abababc".bytes
