@@ -1,5 +1,5 @@
 # squeeze
-A byte-aligned block compressor that's built for decoding speed. It replaces repeated stretches with a distance and a length, finds them with one probe of a small hash table, and hurries past data that won't shrink. Both directions work in your buffers, and allocate nothing.
+A byte-aligned block compressor that's built for decoding speed. It replaces repeated stretches with a distance and a length, finds them with one probe of a small hash table, and hurries past data that won't shrink. Both directions work in your buffers, and allocate nothing. `compress` takes about 17 KB of stack.
 
 Add it to your program with `stet add PATH/TO/squeeze local/squeeze`, and then:
 
@@ -27,8 +27,9 @@ fn main() {
 
 A call fails with `OutputTooSmall { needed }`, or with a `Damaged` that says what's wrong. A block can be any size, and a copy reaches up to 64 KiB back. The format is this package's own, and is in [FORMAT.md](FORMAT.md).
 
-- **There's no checksum,** so a flipped bit can decode to the wrong bytes.
-- **A few hostile bytes can give any original size.** Choose your buffer's size yourself, or check `original` before you allocate that much.
+- **There's no checksum,** so a flipped bit usually decodes to the wrong bytes, with no failure.
+- **A few hostile bytes can give any original size.** Choose your buffer's size yourself, or check `original` or `needed` before you allocate that much. `OutputTooSmall` doesn't mean that the block is sound.
+- **Repeats that follow noise can be missed,** so give unlike data its own blocks. NOTES.md says which ones.
 
 [demo/main.stet](demo/main.stet) stores a log in many blocks, with one buffer. Build it with `stet build demo/main.stet -o tmp/demo`, and run `tmp/demo`.
 
@@ -53,12 +54,12 @@ These hold of the tuned code, for every input and block, and whatever the buffer
 - **Every block decodes to its original bytes,** including copies that overlap themselves. `compress` succeeds whenever `output` holds the worst case, and `decompress` accepts its block whenever `output` holds the original.
 - **`decompress` does what the format says, on any bytes.** It accepts every sound block that fits, and gives exactly the format's bytes. It refuses every other, and a `Damaged` is the first fault that the format meets.
 - **A copy that reaches before the start or past the end is refused.** The end is the block's original size, even if `output` has more room.
-- **A result never includes what `output` held before,** and that has no effect on whether a block is refused.
+- **What `output` held before never shows in the bytes that `decompress` gives,** and has no effect on whether a block is refused.
 - **A block is at most 8 bytes larger than its input.** If it isn't smaller, it's marked as plain and ends with the input itself.
-- **The rest of your buffer is left alone.** Neither direction writes to a buffer that's too small, and `needed` is the size that it takes. `compress` changes nothing past the worst case. `decompress` changes nothing past the original size that the block gives, even if it's damaged, and nothing at all if `sizes` refuses it.
+- **The rest of your buffer is left alone.** Neither direction writes to a buffer that's too small, and `needed` is the worst case, or the original size that the block gives. `compress` changes nothing past the worst case. `decompress` changes nothing past the original size that the block gives, even if it's damaged, and nothing at all if `sizes` refuses it.
 - **Blocks can be stored end to end.** Whatever follows a block, `sizes` gives the size that `compress` returned for it, and the size that `decompress` returns.
 - **No input or block can make a call panic,** loop forever, or read or write outside the buffers that it's given.
-- **`compress`, `decompress` and `sizes` never allocate.** The compiler checks that for native builds of this package. `compress` keeps a table of up to 16 KiB on the stack.
+- **`compress`, `decompress` and `sizes` never allocate.** The compiler checks that for native builds of this package.
 
 ### Where the proofs stop
 - "The format" is [block/format.stet](block/format.stet), which restates FORMAT.md for the prover. That the two agree is only tested. The round trip, and the rules about your buffers, don't depend on that.
@@ -68,6 +69,6 @@ These hold of the tuned code, for every input and block, and whatever the buffer
 
 ## What's only tested
 - **The format is the one in FORMAT.md.** The decoder is compared with a slow one that's written from that page, on sound and damaged blocks, and on blocks that were worked by hand.
-- **The same input always gives the same block.** [tests/plain.stet](tests/plain.stet) compresses a byte at a time, and the package has to write the same blocks. A script compares 10,000 of them, and pins their checksum.
-- **Data with repeats shrinks,** and a block is packed whenever the repeats that were found save a byte. The stride grows over noise, and repeats that come after it are still found.
+- **The same input always gives the same block,** whatever `output` held before. [tests/plain.stet](tests/plain.stet) compresses a byte at a time, and the package has to write the same blocks. A script compares 10,000 of them, and pins their checksum.
+- **Data with repeats shrinks,** and a block is packed whenever the repeats that were found save a byte. The stride grows over noise, and text or a pattern that keeps repeating is still found after it.
 - **The built program works at a large size.** A script sends blocks of 256 MiB through it.
