@@ -8,12 +8,17 @@ must not panic
 
 import ./block/damage
 import ./block/decoder
+import ./block/dictionary as dictionaries
 import ./block/encoder
 import ./block/format
 import ./block/header
 
 // Why a block was refused.
 pub type Damaged = damage.Damaged
+
+// Typical bytes for blocks to copy from. `Dictionary(bytes)` prepares one, and its `id` is gzip's
+// CRC-32 of the `bytes` that count.
+pub type Dictionary = dictionaries.Dictionary
 
 // The caller's buffer has to hold at least `needed` bytes. Nothing was written to it.
 pub data OutputTooSmall { needed: Int }

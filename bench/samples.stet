@@ -25,6 +25,18 @@ pub fn json_logs(size: Size, edit rng: random.Rng) -> List<u8> {
   copy text.bytes[..size]
 }
 
+// A message of about 125 bytes, which shares all but two numbers with the others.
+pub fn shipment(id: Size) -> Text {
+  `{"id":`
+    + "{id}"
+    + `,"event":"order_shipped","warehouse":"north","carrier":"parcel-express",`
+    + `"note":"left at the front door","grams":`
+    + "{7 * id}}"
+}
+
+// The first hundred, with nothing between them.
+pub fn early_shipments() -> Text { List.filled_by(100, id => shipment(id)).join("") }
+
 // Each has 48 bytes: an id, a time, an account, an amount, a status, a name and some padding.
 pub fn binary_records(size: Size, edit rng: random.Rng) -> List<u8> {
   var bytes = List<u8>(), id: u64 = 1_000_000, time: u64 = 1_790_000_000_000
