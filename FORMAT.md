@@ -2,7 +2,7 @@
 
 [block/format.stet](block/format.stet) says the same for the prover, so change the two together.
 
-A block starts with a *tag* byte. Its low three bits are a *width*, from 0 to 7, which is how many bytes each number in the header takes. Numbers are little-endian. The compressor uses the smallest width that holds the original size, and the decoder accepts any.
+A block starts with a *tag* byte. Its low three bits are a *width*, from 0 to 7, which is how many bytes each size or count in the header takes. Numbers are little-endian. The compressor uses the smallest width that holds the original size, and the decoder accepts any.
 
 ## A plain block
 The tag is from `0x00` to `0x07`.
@@ -16,7 +16,7 @@ The tag is from `0x00` to `0x07`.
 So `abc` is `01 03 61 62 63`, and no bytes at all are `00`.
 
 ## A packed block
-The tag is from `0x80` to `0x87`. No block starts with any other byte.
+The tag is from `0x80` to `0x87`, or from `0xc0` to `0xc7` if the block names a dictionary. No block starts with any other byte.
 
 | Bytes | What they hold |
 |-|-|
@@ -24,6 +24,7 @@ The tag is from `0x80` to `0x87`. No block starts with any other byte.
 | width | The original size |
 | width | The size of the literals |
 | width | The number of records |
+| 4, if it names a dictionary | The dictionary's id |
 | size of the literals | The *literals*, which are the bytes that no copy gives, with the varints of long lengths among them |
 | 3 for each record | The *records*, last first |
 
@@ -46,6 +47,9 @@ Then output the literals that are left. That has to give exactly the original si
 A varint is unsigned LEB128: seven bits to a byte, lowest first, with the top bit set in all but the last byte. It has at most 10 bytes, and is at most 2^56.
 
 So `abcabcabcabcabc!` is `81 10 04 01`, the literals `61 62 63 21`, and the record `83 02 00`.
+
+## A dictionary
+A dictionary is up to 65,536 bytes that the sender and the receiver both have. Its *id* is gzip's CRC-32 of those bytes. A block that names one is only decoded with a dictionary that has that id.
 
 ## Why the records are kept apart
 When a record sits between runs of literals, a decoder can't find the next one until it has read this one's length. Here each is three bytes from the last, so the processor can fetch and decode many ahead. They're last first so that the compressor can write literals from the front of the caller's buffer and records from the back, with no second buffer.

@@ -27,6 +27,13 @@ pub OutputTooSmall is Shown {
   fn text(self) -> Text { "the output buffer has to hold {@needed} bytes" }
 }
 
+// The block names a dictionary with this id, and wasn't given one. Nothing was written.
+pub data DictionaryNeeded { id: u32 }
+
+pub DictionaryNeeded is Shown {
+  fn text(self) -> Text { "the block needs the dictionary with the id {@id.hex(8)}" }
+}
+
 // The most that an input of this size can take as a block, which is 8 bytes more.
 pub fn max_compressed_size(input_size: Size) -> Int {
   claim result == input_size + 8
@@ -83,7 +90,8 @@ pub fn compress(input: [u8], edit output: [u8]) -> Size fails OutputTooSmall {
 // rest of `output` is left alone.
 //
 // If the block is damaged, as much of `output` as the block says it needs may have been written.
-pub fn decompress(block: [u8], edit output: [u8]) -> Size fails Damaged | OutputTooSmall {
+pub fn decompress(block: [u8], edit output: [u8]) -> Size
+    fails Damaged | DictionaryNeeded | OutputTooSmall {
   claim never allocates
   claim terminates
   claim if succeeds {
@@ -121,6 +129,7 @@ pub fn decompress(block: [u8], edit output: [u8]) -> Size fails Damaged | Output
 
   parts = header.read(block)
   if parts.block_size < block.size { fail Damaged.trailing_bytes }
+  if parts.dictionary_id is some(id) { fail DictionaryNeeded { id } }
   size = parts.original_size
   if output.size < size { fail OutputTooSmall { needed: size } }
 
@@ -148,4 +157,17 @@ pub fn sizes(bytes: [u8]) -> Sizes fails Damaged {
 
   parts = header.read(bytes)
   Sizes { block: parts.block_size, original: parts.original_size }
+}
+
+// Returns the id of the dictionary that the first block in these bytes names, or none if it decodes
+// without one. Like `sizes`, it only reads the header, and more may follow the block.
+pub fn dictionary_id(bytes: [u8]) -> u32? fails Damaged {
+  claim never allocates
+  claim terminates
+  claim if fails reason { format.layout(bytes) fails reason }
+  claim if succeeds {
+    format.layout(bytes) returns parts and result == parts.dictionary_id
+  }
+
+  header.read(bytes).dictionary_id
 }

@@ -33,7 +33,7 @@ test "a block that's cut short, or has more after it, is refused" {
 
 test "an unknown first byte is refused" {
   for tag in 0..=255 {
-    if tag is 0x00..=0x07 | 0x80..=0x87 { continue }
+    if tag is 0x00..=0x07 | 0x80..=0x87 | 0xc0..=0xc7 { continue }
 
     expect decompressed([u8(tag), 0, 0, 0], 100) fails Damaged.bad_header
   }

@@ -13,15 +13,17 @@ pub spec data Layout {
   literals_start: Int,
   records_start: Int,
   block_size: Int,
+  dictionary_id: u32?,
 }
 
 // The layout of the block that the bytes start with.
 pub spec fn layout(bytes: [u8]) -> Layout fails Damaged {
   if bytes.size == 0 { fail :truncated }
   is_packed = bytes[0] >= 0x80
-  width = Int(bytes[0]) % 0x80
+  has_id = bytes[0] >= 0xc0
+  width = Int(bytes[0]) - if has_id { 0xc0 } else if is_packed { 0x80 } else { 0 }
   if width > 7 { fail :bad_header }
-  literals_start = 1 + if is_packed { 3 * width } else { width }
+  literals_start = 1 + if has_id { 3 * width + 4 } else if is_packed { 3 * width } else { width }
   if literals_start > bytes.size { fail :truncated }
 
   original_size = number(bytes, 1, width)
@@ -29,7 +31,8 @@ pub spec fn layout(bytes: [u8]) -> Layout fails Damaged {
     + if is_packed { number(bytes, 1 + width, width) } else { original_size }
   block_size = records_start + if is_packed { 3 * number(bytes, 1 + 2 * width, width) } else { 0 }
   if block_size > bytes.size { fail :truncated }
-  Layout { original_size, literals_start, records_start, block_size }
+  dictionary_id = if has_id { some(u32(number(bytes, 1 + 3 * width, 4))) } else { none }
+  Layout { original_size, literals_start, records_start, block_size, dictionary_id }
 }
 
 pub spec fn number(bytes: [u8], at: Int, width: Int) -> Int {

@@ -8,14 +8,23 @@ import ./writer { Body }
 const packed_flag: u8 = 0x80
 const max_width = 7
 
+// A packed block with this flag has a dictionary's id after its numbers.
+const id_flag: u8 = 0x40
+const id_size = 4
+
 // How many bytes each of a header's numbers takes.
 type Width = Int where 0 <= it <= max_width
 
 pub const max_plain_size = 1 + max_width
 
 // Where the parts of a block are. A plain block is all literals, and has no records.
-pub data Header { original_size: Size, literals_start: Size, records_start: Size, block_size: Size }
-  where literals_start <= records_start <= block_size
+pub data Header {
+  original_size: Size,
+  literals_start: Size,
+  records_start: Size,
+  block_size: Size,
+  dictionary_id: u32?,
+} where literals_start <= records_start <= block_size
 
 // Reads the header of the block that the bytes start with, and checks that the whole block is
 // there.
@@ -28,13 +37,17 @@ pub fn read(bytes: [u8]) -> Header fails Damaged {
       literals_start: result.literals_start,
       records_start: result.records_start,
       block_size: result.block_size,
+      dictionary_id: result.dictionary_id,
     }
   }
 
   tag = bytes.first() else fail :truncated
   is_packed = tag & packed_flag != 0
-  width = Width.of(tag & ~packed_flag) else fail :bad_header
-  literals_start = 1 + if is_packed { 3 * width } else { width }
+  has_id = tag >= packed_flag | id_flag
+  flags = if has_id { packed_flag | id_flag } else { packed_flag }
+  width = Width.of(tag & ~flags) else fail :bad_header
+  numbers_end = 1 + if is_packed { 3 * width } else { width }
+  literals_start = numbers_end + if has_id { id_size } else { 0 }
   if literals_start > bytes.size { fail :truncated }
 
   original_size = read_number(bytes, 1, width)
@@ -43,7 +56,8 @@ pub fn read(bytes: [u8]) -> Header fails Damaged {
   records_start = literals_start + literals_size
   block_size = records_start + record.size * record_count
   if block_size > bytes.size { fail :truncated }
-  Header { original_size, literals_start, records_start, block_size }
+  dictionary_id = if has_id { some(bytes.load_le32(numbers_end)) } else { none }
+  Header { original_size, literals_start, records_start, block_size, dictionary_id }
 }
 
 // Writes a plain block's header, and returns its size.
@@ -77,6 +91,7 @@ pub fn write_packed(edit output: [u8], original_size: Size, body: Body) {
       literals_start: start,
       records_start: start + body.literals_size,
       block_size: start + body.size(),
+      dictionary_id: none,
     }
   }
 

@@ -5,7 +5,13 @@
 pub data Step { run: List<u8>, size: Int, distance: Int }
 
 // Writes a packed block from its parts, whether or not they make sense.
-pub fn packed_block(original_size: Int, steps: [Step], tail: [u8], width: Int = 3) -> List<u8> {
+pub fn packed_block(
+  original_size: Int,
+  steps: [Step],
+  tail: [u8],
+  width: Int = 3,
+  id: u32? = none,
+) -> List<u8> {
   var literals = List<u8>(), records = List<u8>()
   for step in steps {
     if step.run.size >= 15 { literals.extend(varint(step.run.size - 15)) }
@@ -16,8 +22,9 @@ pub fn packed_block(original_size: Int, steps: [Step], tail: [u8], width: Int = 
   }
 
   literals.extend(tail)
-  var block = [u8(0x80 + width)].list()
+  var block = [u8(width + if id is none { 0x80 } else { 0xc0 })].list()
   for n in [original_size, literals.size, steps.size] { block.extend(little_endian(n, width)) }
+  if id is some(named) { block.extend(little_endian(named, 4)) }
   block + literals + records
 }
 

@@ -2,7 +2,7 @@
 // as this does, and to refuse a damaged one for the same reason. They share no code.
 
 import leb128
-import squeeze { Damaged, OutputTooSmall }
+import squeeze { Damaged, DictionaryNeeded, OutputTooSmall }
 
 pub fn compress(input: [u8]) -> List<u8> {
   bits = if input.size <= 1024 { 10 } else { 13 }
@@ -62,9 +62,9 @@ fn header(flag: u8, numbers: [Int]) -> List<u8> {
 
 pub fn decompress(block: [u8], room: Size) -> List<u8> {
   tag = Int(block.first() else fail Damaged.truncated)
-  width = tag % 128
-  if width > 7 { fail Damaged.bad_header }
-  body_start = 1 + if tag >= 128 { 3 * width } else { width }
+  if tag is not (0..=7 | 128..=135 | 192..=199) { fail Damaged.bad_header }
+  width = tag % 8
+  body_start = 1 + if tag >= 192 { 3 * width + 4 } else if tag >= 128 { 3 * width } else { width }
   if block.size < body_start { fail Damaged.truncated }
 
   size = number(block, width, 0)
@@ -72,6 +72,10 @@ pub fn decompress(block: [u8], room: Size) -> List<u8> {
   count = if tag >= 128 { number(block, width, 2) } else { 0 }
   if block.size < records_start + 3 * count { fail Damaged.truncated }
   if block.size > records_start + 3 * count { fail Damaged.trailing_bytes }
+  if tag >= 192 {
+    fail DictionaryNeeded { id: block.load_le32(body_start - 4) }
+  }
+
   if size > room { fail OutputTooSmall { needed: size } }
 
   literals = block[body_start..records_start]
