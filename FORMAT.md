@@ -51,5 +51,9 @@ So `abcabcabcabcabc!` is `81 10 04 01`, the literals `61 62 63 21`, and the reco
 ## A dictionary
 A dictionary is up to 65,536 bytes that the sender and the receiver both have. Its *id* is gzip's CRC-32 of those bytes. A block that names one is only decoded with a dictionary that has that id.
 
+The dictionary acts as if it stood just before the output. So a copy may start in it, run on into the output, and overlap itself. A copy that reaches before the dictionary's first byte is refused. In a block that names no dictionary, so is one that reaches before the output's.
+
+So with the dictionary `abcdefgh`, whose id is `aeef2a50`, `fghfghfghf` can be `c1 0a 00 01`, the id `50 2a ef ae`, no literals, and the record `60 02 00`.
+
 ## Why the records are kept apart
 When a record sits between runs of literals, a decoder can't find the next one until it has read this one's length. Here each is three bytes from the last, so the processor can fetch and decode many ahead. They're last first so that the compressor can write literals from the front of the caller's buffer and records from the back, with no second buffer.

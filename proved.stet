@@ -56,6 +56,7 @@ pub fn ignores_old_contents(block: [u8], edit one: [u8], edit other: [u8]) -> Bo
 // A record whose copy reaches before the start or past the end spoils its block, whatever records
 // come before and after it. `decompress` claims to refuse all that the format does.
 pub proof fn stray_copy_is_refused(
+  dictionary: [u8],
   literals: [u8],
   earlier: [u8],
   later: [u8],
@@ -68,15 +69,15 @@ pub proof fn stray_copy_is_refused(
 
   spec written = format.varint_of(run.size) + run + format.varint_of(copy_size - 4)
   spec records = later + (format.record_of(run.size, copy_size, distance) + earlier)
-  claim if format.after_records(literals, earlier, original_size) returns done
+  claim if format.after_records(dictionary, literals, earlier, original_size) returns done
       and appears_at(literals, written, done.used) {
     start = done.output.size + run.size
-    if start - distance < 0 or start + copy_size > original_size {
-      format.unpacked(literals, records, original_size) fails
+    if start - distance < -dictionary.size or start + copy_size > original_size {
+      format.unpacked(dictionary, literals, records, original_size) fails
     }
   }
 
-  if format.after_records(literals, earlier, original_size) returns done
+  if format.after_records(dictionary, literals, earlier, original_size) returns done
       and appears_at(literals, written, done.used) {
     format.length_reads_back(literals, done.used, run.size)
     format.length_reads_back(
@@ -85,6 +86,6 @@ pub proof fn stray_copy_is_refused(
       copy_size - 4,
     )
     prove records[later.size..][3..] == earlier
-    format.first_refusal_counts(literals, records, later.size, original_size)
+    format.first_refusal_counts(dictionary, literals, records, later.size, original_size)
   }
 }

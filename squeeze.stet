@@ -54,7 +54,7 @@ pub fn compress(input: [u8], edit output: [u8]) -> Size fails OutputTooSmall {
   claim if succeeds { output[input.size + 8..] == (old output)[input.size + 8..] }
 
   // By the format's rules, the block decodes to the input.
-  claim if succeeds { format.decoded(output[..result]) == input }
+  claim if succeeds { format.decoded(output[..result], []) == input }
 
   // The header gives the block's size and the input's, whatever follows it in the buffer.
   claim if succeeds {
@@ -90,6 +90,7 @@ pub fn compress(input: [u8], edit output: [u8]) -> Size fails OutputTooSmall {
 // rest of `output` is left alone.
 //
 // If the block is damaged, as much of `output` as the block says it needs may have been written.
+// If it names a dictionary, it needs `decompress_with`.
 pub fn decompress(block: [u8], edit output: [u8]) -> Size
     fails Damaged | DictionaryNeeded | OutputTooSmall {
   claim never allocates
@@ -99,17 +100,30 @@ pub fn decompress(block: [u8], edit output: [u8]) -> Size
   }
 
   // It gives the bytes that the format says, and only refuses a block for the format's reason.
-  claim if succeeds { output[..result] == format.decoded(block) }
-  claim if fails Damaged(reason) { format.decoded(block) fails reason }
-  claim if format.decoded(block) returns original and original.size <= output.size { succeeds }
+  claim if succeeds { output[..result] == format.decoded(block, []) }
+  claim if fails Damaged(reason) { format.decoded(block, []) fails reason }
+  claim if format.decoded(block, []) returns original
+      and original.size <= output.size
+      and dictionary_id(block) is none {
+    succeeds
+  }
 
   // The sizes in the header are those of the block and of the result.
   claim if succeeds {
     sizes(block) == Sizes { block: block.size, original: result }
   }
 
-  // A buffer is only too small if the header says so, and then nothing is written to it.
+  // A block that names a dictionary is refused for that, and then nothing is written.
   claim if sizes(block) returns given and given.block == block.size {
+    (fails DictionaryNeeded { .. }) == (dictionary_id(block) is not none)
+  }
+
+  claim if fails DictionaryNeeded { id } { dictionary_id(block) == id and output == old output }
+
+  // A buffer is only too small if the header says so, and then nothing is written to it.
+  claim if sizes(block) returns given
+      and given.block == block.size
+      and dictionary_id(block) is none {
     (fails OutputTooSmall { .. }) == (output.size < given.original)
   }
 
@@ -127,14 +141,84 @@ pub fn decompress(block: [u8], edit output: [u8]) -> Size
     output == old output
   }
 
+  read_block(block, edit output, none)
+}
+
+// Does the same, for a block that may name this dictionary. One that names none can't reach into
+// it.
+pub fn decompress_with(block: [u8], edit output: [u8], dictionary: Dictionary) -> Size
+    fails Damaged | DictionaryNeeded | OutputTooSmall {
+  claim never allocates
+  claim terminates
+  claim if succeeds {
+    result <= output.size and output[result..] == (old output)[result..]
+  }
+
+  // It gives the bytes that the format says, and only refuses a block for the format's reason.
+  claim if succeeds { output[..result] == format.decoded(block, dictionary.bytes) }
+  claim if fails Damaged(reason) { format.decoded(block, dictionary.bytes) fails reason }
+  claim if format.decoded(block, dictionary.bytes) returns original
+      and original.size <= output.size
+      and suits(block, dictionary) {
+    succeeds
+  }
+
+  // The sizes in the header are those of the block and of the result.
+  claim if succeeds {
+    sizes(block) == Sizes { block: block.size, original: result }
+  }
+
+  // A block that names another dictionary is refused for that, and then nothing is written.
+  claim if sizes(block) returns given and given.block == block.size {
+    (fails DictionaryNeeded { .. }) == not suits(block, dictionary)
+  }
+
+  claim if fails DictionaryNeeded { id } { dictionary_id(block) == id and output == old output }
+
+  // A buffer is only too small if the header says so, and then nothing is written to it.
+  claim if sizes(block) returns given and given.block == block.size and suits(block, dictionary) {
+    (fails OutputTooSmall { .. }) == (output.size < given.original)
+  }
+
+  claim if fails OutputTooSmall { needed } {
+    sizes(block) == Sizes { block: block.size, original: needed } and output == old output
+  }
+
+  // Even a damaged block changes nothing past the original size that it gives, and one that gives
+  // none changes nothing at all.
+  claim if sizes(block) returns given and given.original <= output.size {
+    output[given.original..] == (old output)[given.original..]
+  }
+
+  claim if not (sizes(block) returns given and given.original <= output.size) {
+    output == old output
+  }
+
+  read_block(block, edit output, dictionary)
+}
+
+// Whether the block names this dictionary, or none.
+pub spec fn suits(block: [u8], dictionary: Dictionary) -> Bool {
+  format.layout(block) returns parts
+    and (parts.dictionary_id is none or parts.dictionary_id == dictionary.id)
+}
+
+inline fn read_block(block: [u8], edit output: [u8], dictionary: read Dictionary?) -> Size
+    fails Damaged | DictionaryNeeded | OutputTooSmall {
   parts = header.read(block)
   if parts.block_size < block.size { fail Damaged.trailing_bytes }
-  if parts.dictionary_id is some(id) { fail DictionaryNeeded { id } }
+  var shared: [u8] = []
+  if parts.dictionary_id is some(id) {
+    given = dictionary else fail DictionaryNeeded { id }
+    if given.id != id { fail DictionaryNeeded { id } }
+    shared = given.bytes
+  }
+
   size = parts.original_size
   if output.size < size { fail OutputTooSmall { needed: size } }
 
   literals_size = parts.records_start - parts.literals_start
-  decoder.unpack(block[parts.literals_start..], literals_size, edit output[..size])
+  decoder.unpack(shared, block[parts.literals_start..], literals_size, edit output[..size])
   size
 }
 

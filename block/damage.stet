@@ -6,7 +6,7 @@ pub type Damaged =
   | bad_header         // The first byte isn't one that a block starts with.
   | bad_length         // A long length is cut short, or is over 2^56.
   | bad_literals       // The literals run out, overfill the output or leave part of it empty.
-  | copy_before_start  // A copy would read from before the start of the output.
+  | copy_before_start  // A copy would read from before the output, and any dictionary.
   | copy_past_end      // A copy would write past the block's original size.
 
 pub Damaged is Shown {

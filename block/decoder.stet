@@ -14,11 +14,13 @@ import ./sprint { Place, is_reached }
 // time costs less than guessing wrong.
 const long_average = 16
 
-// Fills all of the output, or fails. The body is the block's literals, and then its records.
-pub fn unpack(body: [u8], literals_size: Size, edit output: [u8]) fails Damaged {
+// Fills all of the output, or fails. The body is the block's literals, and then its records. A
+// block that names no dictionary is given an empty one.
+pub fn unpack(dictionary: [u8], body: [u8], literals_size: Size, edit output: [u8]) fails Damaged {
   require literals_size <= body.size
   proved require (body.size - literals_size) % record.size == 0
-  spec original = format.unpacked(body[..literals_size], body[literals_size..], (old output).size)
+  spec original =
+    format.unpacked(dictionary, body[..literals_size], body[literals_size..], (old output).size)
   claim if succeeds { output == original }
   claim if fails reason { original fails reason }
 
@@ -26,57 +28,65 @@ pub fn unpack(body: [u8], literals_size: Size, edit output: [u8]) fails Damaged 
     finish(body, edit output)
   } else if record.size * (output.size - literals_size)
       >= long_average * (body.size - literals_size) {
-    unpack_by<2>(body, literals_size, edit output)
+    unpack_by<2>(dictionary, body, literals_size, edit output)
   } else {
-    unpack_by<1>(body, literals_size, edit output)
+    unpack_by<1>(dictionary, body, literals_size, edit output)
   }
 }
 
-simd fn unpack_by<rows>(body: [u8], literals_size: Size, edit output: [u8]) fails Damaged {
+simd fn unpack_by<rows>(dictionary: [u8], body: [u8], literals_size: Size, edit output: [u8])
+    fails Damaged {
   require literals_size <= body.size
   proved require (body.size - literals_size) % record.size == 0
-  spec original = format.unpacked(body[..literals_size], body[literals_size..], (old output).size)
+  spec original =
+    format.unpacked(dictionary, body[..literals_size], body[literals_size..], (old output).size)
   claim if succeeds { output == original }
   claim if fails reason { original fails reason }
 
   var place = Place { unread: body.size, used: 0, at: 0 }
   loop {
     // The output so far is the format's, and the next record hasn't been started.
-    invariant is_reached(body, literals_size, output, place), not place.is_past_run
+    invariant is_reached(dictionary, body, literals_size, output, place), not place.is_past_run
 
-    stop = sprint.decode<rows>(body, literals_size, edit output, place)
+    stop = sprint.decode<rows>(dictionary, body, literals_size, edit output, place)
     if stop.unread < literals_size + record.size {
       return finish(body[stop.used..literals_size], edit output[stop.at..])
     }
 
     proof format.first_refusal_counts(
+      dictionary,
       body[..literals_size],
       body[literals_size..],
       stop.unread - record.size - literals_size,
       output.size,
     )
-    place = decode_one(body, literals_size, edit output, stop)
+    place = decode_one(dictionary, body, literals_size, edit output, stop)
   }
 }
 
 // Decodes what's left of the next record. This isn't inline, since its calls would push the
 // sprint's variables out of their registers.
-simd fn decode_one(body: [u8], literals_size: Size, edit output: [u8], start: Place) -> Place
-    fails Damaged {
+simd fn decode_one(
+  dictionary: [u8],
+  body: [u8],
+  literals_size: Size,
+  edit output: [u8],
+  start: Place,
+) -> Place fails Damaged {
   require start.used <= literals_size, literals_size + record.size <= start.unread <= body.size
   require start.at <= output.size
-  proved require is_reached(body, literals_size, output, start)
+  proved require is_reached(dictionary, body, literals_size, output, start)
   spec records = body[start.unread - record.size..]
   claim if succeeds {
     result.unread < start.unread and result.used <= literals_size and result.at <= output.size
   }
 
   claim if succeeds {
-    is_reached(body, literals_size, output, result) and not result.is_past_run
+    is_reached(dictionary, body, literals_size, output, result) and not result.is_past_run
   }
 
   claim if fails reason {
-    format.after_records(body[..literals_size], records, output.size) fails reason
+    format.after_records(dictionary, body[..literals_size], records, output.size) fails reason
   }
 
   literals = body[..literals_size]
@@ -92,10 +102,19 @@ simd fn decode_one(body: [u8], literals_size: Size, edit output: [u8], start: Pl
   }
 
   size = min_copy_size + read_length(next.copy_code, literals, edit used)
-  if next.distance > at { fail :copy_before_start }
+  if next.distance > dictionary.size + at { fail :copy_before_start }
   if size > output.size - at { fail :copy_past_end }
-  moves.copy_back(edit output, at, next.distance, size)
-  proof format.copy_gives(output, at, at + size, next.distance)
+  shared = if next.distance > at {
+    moves.copy_from_dictionary(dictionary, edit output, at, next.distance, size)
+  } else {
+    0
+  }
+
+  if shared < size {
+    moves.copy_back(edit output, at + shared, next.distance, size - shared)
+  }
+
+  proof format.copy_gives(dictionary, output, at, at + size, next.distance)
   Place { unread, used, at: at + size }
 }
 

@@ -109,7 +109,7 @@ inline fn pack_with_table<bits>(input: [u8], edit body: [u8], is_near: Bool) -> 
     stride = pace.next(stride)
   }
 
-  proof format.last_literals(body[..gap.start], body[gap.end..], input, run_start)
+  proof format.last_literals([], body[..gap.start], body[gap.end..], input, run_start)
   writer.finish(input[run_start..], edit body, gap)
 }
 

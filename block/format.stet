@@ -41,11 +41,13 @@ pub spec fn number(bytes: [u8], at: Int, width: Int) -> Int {
   little_endian(bytes[at..at + width])
 }
 
-// The original bytes of a block that has nothing after it.
-pub spec fn decoded(block: [u8]) -> [u8] fails Damaged {
+// The original bytes of a block that has nothing after it. If it names a dictionary, these are that
+// dictionary's bytes. If it names none, they're ignored.
+pub spec fn decoded(block: [u8], dictionary: [u8]) -> [u8] fails Damaged {
   parts = layout(block)
   if parts.block_size < block.size { fail :trailing_bytes }
   unpacked(
+    if parts.dictionary_id is none { [] } else { dictionary },
     block[parts.literals_start..parts.records_start],
     block[parts.records_start..],
     parts.original_size,
@@ -53,8 +55,9 @@ pub spec fn decoded(block: [u8]) -> [u8] fails Damaged {
 }
 
 // The literals that no record takes come last, and that has to give exactly the original size.
-pub spec fn unpacked(literals: [u8], records: [u8], original_size: Int) -> [u8] fails Damaged {
-  done = after_records(literals, records, original_size)
+pub spec fn unpacked(dictionary: [u8], literals: [u8], records: [u8], original_size: Int) -> [u8]
+    fails Damaged {
+  done = after_records(dictionary, literals, records, original_size)
   output = done.output + literals[done.used..]
   if output.size != original_size { fail :bad_literals }
   output
@@ -64,16 +67,20 @@ pub spec fn unpacked(literals: [u8], records: [u8], original_size: Int) -> [u8] 
 pub spec data Progress { used: Int, output: List<u8> }
 
 // Records are stored last first, so the one at the front is decoded after all the others.
-pub spec fn after_records(literals: [u8], records: [u8], original_size: Int) -> Progress
-    fails Damaged {
+pub spec fn after_records(
+  dictionary: [u8],
+  literals: [u8],
+  records: [u8],
+  original_size: Int,
+) -> Progress fails Damaged {
   decreases records.size
   claim if succeeds { 0 <= result.used <= literals.size }
 
   if records.size < 3 { return Progress { used: 0, output: [] } }
-  before = after_records(literals, records[3..], original_size)
+  before = after_records(dictionary, literals, records[3..], original_size)
   between = after_run(literals, Int(records[0]) % 16, original_size, before)
   distance = 1 + Int(records[1]) + 256 * Int(records[2])
-  after_copy(literals, Int(records[0]) / 16, distance, original_size, between)
+  after_copy(dictionary, literals, Int(records[0]) / 16, distance, original_size, between)
 }
 
 pub spec fn after_run(literals: [u8], code: Int, original_size: Int, before: Progress) -> Progress
@@ -89,6 +96,7 @@ pub spec fn after_run(literals: [u8], code: Int, original_size: Int, before: Pro
 }
 
 pub spec fn after_copy(
+  dictionary: [u8],
   literals: [u8],
   code: Int,
   distance: Int,
@@ -98,19 +106,26 @@ pub spec fn after_copy(
   require 0 <= code, 1 <= distance, 0 <= before.used <= literals.size
 
   (length, used) = length_at(literals, before.used, code)
-  if distance > before.output.size { fail :copy_before_start }
+  if distance > dictionary.size + before.output.size { fail :copy_before_start }
   if before.output.size + 4 + length > original_size { fail :copy_past_end }
-  Progress { used, output: with_copy(before.output, distance, 4 + length) }
+  Progress { used, output: with_copy(dictionary, before.output, distance, 4 + length) }
 }
 
 // A copy is made a byte at a time, so one that's longer than its distance reads its own bytes.
-pub spec fn with_copy(output: [u8], distance: Int, size: Int) -> [u8] {
-  require 1 <= distance <= output.size, 0 <= size
+pub spec fn with_copy(dictionary: [u8], output: [u8], distance: Int, size: Int) -> [u8] {
+  require 1 <= distance <= dictionary.size + output.size, 0 <= size
   claim result.size == output.size + size
 
   if size == 0 { return output }
-  before = with_copy(output, distance, size - 1)
-  before + [before[before.size - distance]]
+  before = with_copy(dictionary, output, distance, size - 1)
+  before + [byte_at(dictionary, before, before.size - distance)]
+}
+
+// The dictionary stands just before the output, so its positions are below 0.
+pub spec fn byte_at(dictionary: [u8], output: [u8], at: Int) -> u8 {
+  require -dictionary.size <= at < output.size
+
+  if at < 0 { dictionary[dictionary.size + at] } else { output[at] }
 }
 
 // The length that a record's four bits stand for, and where the literals go on after its varint.
@@ -141,11 +156,17 @@ pub spec fn record_of(run: Int, copy_size: Int, distance: Int) -> [u8] {
 }
 
 // Whether these records take all of these literals, and give the input's first `end` bytes.
-pub spec fn gives_prefix(literals: [u8], records: [u8], input: [u8], end: Int) -> Bool {
+pub spec fn gives_prefix(
+  dictionary: [u8],
+  literals: [u8],
+  records: [u8],
+  input: [u8],
+  end: Int,
+) -> Bool {
   opaque
   0 <= end <= input.size
     and records.size % 3 == 0
-    and after_records(literals, records, input.size) returns done
+    and after_records(dictionary, literals, records, input.size) returns done
     and done == Progress { used: literals.size, output: input[..end] }
 }
 
@@ -153,4 +174,17 @@ pub spec fn gives_prefix(literals: [u8], records: [u8], input: [u8], end: Int) -
 pub spec fn is_copy(bytes: [u8], start: Int, end: Int, distance: Int) -> Bool {
   1 <= distance <= start <= end <= bytes.size
     and every i in start..end { bytes[i] == bytes[i - distance] }
+}
+
+// The same, for a copy that may start in the dictionary.
+pub spec fn is_copy_with(
+  dictionary: [u8],
+  bytes: [u8],
+  start: Int,
+  end: Int,
+  distance: Int,
+) -> Bool {
+  1 <= distance <= dictionary.size + start
+    and 0 <= start <= end <= bytes.size
+    and every i in start..end { bytes[i] == byte_at(dictionary, bytes, i - distance) }
 }

@@ -31,6 +31,24 @@ pub inline fn copy_run(from: [u8], edit to: [u8], size: Size) {
   }
 }
 
+// Moves the part of a copy that comes from the dictionary, and returns its size.
+pub inline fn copy_from_dictionary(
+  dictionary: [u8],
+  edit output: [u8],
+  start: Size,
+  distance: Distance,
+  size: Size,
+) -> Size {
+  require start < distance <= dictionary.size + start, start + size <= output.size
+  claim result == min(size, distance - start), output[..start] == (old output)[..start]
+  claim format.is_copy_with(dictionary, output, start, start + result, distance)
+
+  from = dictionary[dictionary.size + start - distance..]
+  count = min(size, from.size)
+  copy_run(from, edit output[start..], count)
+  count
+}
+
 // Copies whole rows from `distance` bytes back, one after another.
 pub inline fn copy_rows<rows>(edit output: [u8], start: Size, distance: Distance) {
   require distance <= start, start + rows * row_size <= output.size

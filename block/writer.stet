@@ -21,13 +21,14 @@ pub fn Body.size(self) -> Int { @literals_size + record.size * @record_count }
 
 // Whether what's on the two sides of the gap decodes to the input's first `end` bytes.
 pub spec fn has_written(body: [u8], gap: Gap, input: [u8], end: Int) -> Bool {
-  gap.end <= body.size and format.gives_prefix(body[..gap.start], body[gap.end..], input, end)
+  gap.end <= body.size and format.gives_prefix([], body[..gap.start], body[gap.end..], input, end)
 }
 
 // Whether the finished body at the start of these bytes decodes to the input.
 pub spec fn Body.gives(self, body: [u8], input: [u8]) -> Bool {
   @size() <= body.size
     and format.unpacked(
+      [],
       body[..@literals_size],
       body[@literals_size..@size()],
       input.size,
@@ -75,6 +76,7 @@ pub inline fn add(input: [u8], run_start: Size, repeat: Repeat, edit body: [u8],
   claim if result is some(left) { has_written(body, left, input, repeat.end) }
 
   proof format.one_more_record(
+    [],
     body[..gap.start],
     body[gap.end..],
     input,

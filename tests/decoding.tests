@@ -1,27 +1,28 @@
 // Gives the decoder blocks that the compressor didn't write.
 
-import squeeze { Damaged }
+import squeeze { Damaged, Dictionary }
 import ./helpers { decompressed, noise }
 import ./model { Step, packed_block }
 import ./plain
 
 // Expects the decoder to refuse what the model refuses, and otherwise to give the model's bytes.
 // Its reason for refusing has to be the plain version's.
-fn expect_as_modeled(block: [u8], room: Size) {
-  expect_rest_untouched(block, room)
+fn expect_as_modeled(block: [u8], room: Size, dictionary: read Dictionary? = none) {
+  expect_rest_untouched(block, room, dictionary)
   var output: List<u8>? = none, reason = "", plain_reason = ""
-  { output = decompressed(block, room) } catch e { reason = "{e}" }
-  _ = plain.decompress(block, room) catch e { plain_reason = "{e}" }
-  expect output == model.decode(block, room)
+  { output = decompressed(block, room, dictionary) } catch e { reason = "{e}" }
+  _ = plain.decompress(block, room, dictionary) catch e { plain_reason = "{e}" }
+  expect output
+    == model.decode(block, room, if dictionary is some(given) { given.bytes[..] } else { none })
   expect reason == plain_reason
 }
 
 // Expects nothing to change past the original size that the block gives, even if it's refused. If
 // it gives none, or one that doesn't fit, nothing may change at all.
-fn expect_rest_untouched(block: [u8], room: Size) {
+fn expect_rest_untouched(block: [u8], room: Size, dictionary: read Dictionary? = none) {
   before = noise(room, seed: 9)
   var output = copy before
-  _ = squeeze.decompress(block, edit output) catch _ {}
+  _ = helpers.decompress(block, edit output, dictionary) catch _ {}
   original = squeeze.sizes(block).original catch _ { 0 }
   writable = if original <= room { original } else { 0 }
   expect output[writable..] == before[writable..]
@@ -182,16 +183,20 @@ type Length = Int where 0 <= it <= 80
 data Draft { run: Length, size: Length, distance: u8 }
 
 // Returns a sound block, with the size of its output.
-fn drafted_block(drafts: [Draft], tail: Length) -> (List<u8>, Int) {
+fn drafted_block(
+  drafts: [Draft],
+  tail: Length,
+  dictionary: read Dictionary? = none,
+) -> (List<u8>, Int) {
   var steps = [Step { run: noise(1), size: 4, distance: 1 }].list(), total = 5
   for i, draft in drafts {
     total += draft.run
-    distance = 1 + Int(draft.distance) % total
+    distance = 1 + Int(draft.distance) % (total + (dictionary?.bytes.size else 0))
     steps.push(Step { run: noise(draft.run, seed: i), size: 4 + draft.size, distance })
     total += 4 + draft.size
   }
 
-  (packed_block(total + tail, steps, noise(tail)), total + tail)
+  (packed_block(total + tail, steps, noise(tail), id: dictionary?.id), total + tail)
 }
 
 test "a sound block decodes as the model says" (drafts: List<Draft>, tail: Length, spare: u8) {
@@ -218,3 +223,43 @@ test "each bit of a block is flipped in turn" {
 }
 
 test "any bytes are treated as the model says" (block: List<u8>) { expect_as_modeled(block, 300) }
+
+test "a copy that starts in a dictionary, at every small distance and size" {
+  dictionary = Dictionary(noise(70, seed: 4))
+  (run, tail) = (noise(each(0, 5)), noise(each(0, 100), seed: 2))
+  for distance in run.size + 1..=run.size + 71 {
+    for size in 4..=80 {
+      total = run.size + size + tail.size
+      block = packed_block(total, [Step { run, size, distance }], tail, id: dictionary.id)
+      if distance > run.size + 70 {
+        expect decompressed(block, total, dictionary) fails Damaged.copy_before_start
+      } else {
+        pattern = (dictionary.bytes + run).last_items(distance).list()
+        expected = run + List.filled_by(size, i => pattern[i % distance]) + tail
+        expect decompressed(block, total, dictionary) == expected
+      }
+    }
+  }
+}
+
+test "a sound block with any dictionary decodes as the model says" (
+  bytes: List<u8>,
+  drafts: List<Draft>,
+  tail: Length,
+) {
+  dictionary = Dictionary(bytes)
+  (block, size) = drafted_block(drafts, tail, dictionary)
+  expect some(decompressed(block, size, dictionary)) == model.decode(block, size, bytes)
+}
+
+test "each bit of a block that names a dictionary is flipped in turn" {
+  dictionary = Dictionary(noise(150, seed: 4))
+  drafts =
+    List.filled_by(12, i => Draft { run: i * 5 % 18, size: i * 7 % 23, distance: u8(255 - i * 19) })
+  (sound, size) = drafted_block(drafts, 30, dictionary)
+  for bit in 0..8 * sound.size {
+    var block = copy sound
+    block[bit / 8] ^= u8(1) << (bit % 8)
+    expect_as_modeled(block, size + 100, dictionary)
+  }
+}

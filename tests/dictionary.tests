@@ -1,6 +1,6 @@
 // Prepares dictionaries, and checks what a block says about the one that it needs.
 
-import squeeze { Damaged, Dictionary, DictionaryNeeded, Sizes }
+import squeeze { Damaged, Dictionary, DictionaryNeeded, OutputTooSmall, Sizes }
 import ./helpers { compressed, decompressed, noise }
 import ./model { Step, packed_block }
 import /bench/samples
@@ -58,4 +58,48 @@ test "the header is checked before the dictionary" {
   }
 
   expect decompressed(block + [0], 100) fails Damaged.trailing_bytes
+}
+
+test "a copy can start in the dictionary, run on into the output, and overlap itself" {
+  letters = Dictionary("abcdefgh")
+  expect decompressed(one_copy(distance: 3), 100, letters) == "fghfghfghf".bytes
+  expect decompressed(one_copy(distance: 8), 100, letters) == "abcdefghab".bytes
+  expect decompressed(one_copy(distance: 9), 100, letters) fails Damaged.copy_before_start
+  expect decompressed(one_copy(3, original_size: 9), 100, letters) fails Damaged.copy_past_end
+}
+
+test "the dictionary is checked before the buffer's size, and that before the records" {
+  block = one_copy(distance: each(3, 9))
+  before = noise(100)
+  var output = copy before
+  expect squeeze.decompress_with(
+    block,
+    edit output[..each(100, 9)],
+    Dictionary(each("abcdefgX", "")),
+  ) fails DictionaryNeeded { id: 0xaeef_2a50 }
+  expect squeeze.decompress_with(
+    block,
+    edit output[..9],
+    Dictionary("abcdefgh"),
+  ) fails OutputTooSmall { needed: 10 }
+  expect output == before
+}
+
+test "a block that names no dictionary can't reach into one" {
+  (letters, start) = (Dictionary("abcdefgh"), concat([[u8(0x81), 0x10, 4, 1], "abc!"]))
+  expect decompressed(start + [0x83, 2, 0], 100, letters) == "abcabcabcabcabc!".bytes
+  expect decompressed(start + [0x83, 3, 0], 100, letters) fails Damaged.copy_before_start
+}
+
+test "a copy reaches 65,536 bytes back into a dictionary" {
+  dictionary = Dictionary(noise(65_536))
+  block = packed_block(5, [Step { run: ['x'], size: 4, distance: 65_536 }], "", id: dictionary.id)
+  expect decompressed(block, 5, dictionary) == concat(["x", dictionary.bytes[1..5]])
+}
+
+test "an id of 0 isn't the same as none" {
+  block = packed_block(5, [Step { run: ['x'], size: 4, distance: 1 }], "", id: 0)
+  expect squeeze.dictionary_id(block) == 0
+  expect decompressed(block, 5) fails DictionaryNeeded { id: 0 }
+  expect decompressed(block, 5, Dictionary("")) == "xxxxx".bytes
 }

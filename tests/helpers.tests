@@ -1,7 +1,7 @@
 // Calls the package as a user would, on buffers that have been used before.
 
 import random
-import squeeze
+import squeeze { Dictionary }
 
 const stale: u8 = 0xee
 
@@ -15,10 +15,15 @@ pub fn compressed(input: [u8]) -> List<u8> {
   block
 }
 
+pub fn decompress(block: [u8], edit output: [u8], dictionary: read Dictionary?) -> Size {
+  given = dictionary else return squeeze.decompress(block, edit output)
+  squeeze.decompress_with(block, edit output, given)
+}
+
 // Also expects what follows the result to be left as it was.
-pub fn decompressed(block: [u8], room: Size) -> List<u8> {
+pub fn decompressed(block: [u8], room: Size, dictionary: read Dictionary? = none) -> List<u8> {
   var output = List.filled(room, stale)
-  size = squeeze.decompress(block, edit output)
+  size = decompress(block, edit output, dictionary)
   expect output[size..].all(byte => byte == stale)
   output.truncate(size)
   output

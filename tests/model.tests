@@ -1,6 +1,8 @@
 // A slow, plain reader and writer of blocks. They're written from FORMAT.md, and share no code with
 // the package, so that a slip in the package can't be in them too.
 
+import crc
+
 // A run of literals, and then a copy.
 pub data Step { run: List<u8>, size: Int, distance: Int }
 
@@ -36,11 +38,12 @@ fn little_endian(n: Int, width: Int) -> List<u8> {
   List.filled_by(width, i => u8(n / Int(256).pow(i) % 256))
 }
 
-// Returns a block's original bytes, or none if it breaks a rule or holds more than `room`.
-pub fn decode(block: [u8], room: Int) -> List<u8>? {
+// Returns a block's original bytes, or none if it breaks a rule or holds more than `room`, or if it
+// needs a dictionary that isn't this one.
+pub fn decode(block: [u8], room: Int, dictionary: [u8]? = none) -> List<u8>? {
   var reader = Reader { bytes: block }
   tag = try reader.number(1)
-  if tag is not (0x00..=0x07 | 0x80..=0x87) { return none }
+  if tag is not (0x00..=0x07 | 0x80..=0x87 | 0xc0..=0xc7) { return none }
   size = try reader.number(tag % 8)
   if size > room { return none }
   if tag < 0x80 {
@@ -49,7 +52,14 @@ pub fn decode(block: [u8], room: Int) -> List<u8>? {
 
   literals_size = try reader.number(tag % 8)
   count = try reader.number(tag % 8)
-  var literals = Reader { bytes: try reader.next(literals_size) }, output = List<u8>()
+  var output = List<u8>()
+  if tag >= 0xc0 {
+    output.extend((try dictionary).last_items(65_536))
+    if (try reader.number(4)) != crc.crc32(0, output) { return none }
+  }
+
+  start = output.size
+  var literals = Reader { bytes: try reader.next(literals_size) }
   if reader.bytes.size != 3 * count { return none }
   for i in reverse 0..count {
     [token, low, high] = reader.bytes[3 * i..3 * i + 3] else return none
@@ -57,13 +67,13 @@ pub fn decode(block: [u8], room: Int) -> List<u8>? {
     copy_size = 4 + (try literals.length(Int(token) / 16))
     distance = 1 + Int(low) + 256 * Int(high)
     for _ in 0..copy_size {
-      if distance > output.size or output.size >= size { return none }
+      if distance > output.size or output.size >= start + size { return none }
       output.push(output[output.size - distance])
     }
   }
 
   output.extend(literals.bytes)
-  if output.size == size { output } else { none }
+  if output.size == start + size { output[start..].list() } else { none }
 }
 
 type Reader { bytes: [u8] }

@@ -2,7 +2,7 @@
 // as this does, and to refuse a damaged one for the same reason. They share no code.
 
 import leb128
-import squeeze { Damaged, DictionaryNeeded, OutputTooSmall }
+import squeeze { Damaged, Dictionary, DictionaryNeeded, OutputTooSmall }
 
 pub fn compress(input: [u8]) -> List<u8> {
   bits = if input.size <= 1024 { 10 } else { 13 }
@@ -60,7 +60,7 @@ fn header(flag: u8, numbers: [Int]) -> List<u8> {
   bytes
 }
 
-pub fn decompress(block: [u8], room: Size) -> List<u8> {
+pub fn decompress(block: [u8], room: Size, dictionary: read Dictionary? = none) -> List<u8> {
   tag = Int(block.first() else fail Damaged.truncated)
   if tag is not (0..=7 | 128..=135 | 192..=199) { fail Damaged.bad_header }
   width = tag % 8
@@ -72,31 +72,34 @@ pub fn decompress(block: [u8], room: Size) -> List<u8> {
   count = if tag >= 128 { number(block, width, 2) } else { 0 }
   if block.size < records_start + 3 * count { fail Damaged.truncated }
   if block.size > records_start + 3 * count { fail Damaged.trailing_bytes }
+  var output = List<u8>(), used = 0
   if tag >= 192 {
-    fail DictionaryNeeded { id: block.load_le32(body_start - 4) }
+    id = block.load_le32(body_start - 4)
+    if dictionary?.id != id { fail DictionaryNeeded { id } }
+    if dictionary is some(given) { output.extend(given.bytes) }
   }
 
   if size > room { fail OutputTooSmall { needed: size } }
 
   literals = block[body_start..records_start]
-  var output = List<u8>(), used = 0
+  end = output.size + size
   for i in reverse 0..count {
     token = Int(block[records_start + 3 * i])
     distance = 1 + Int(block.load_le16(records_start + 3 * i + 1))
     run = read_length(token % 16, literals, edit used)
-    if used + run > literals.size or output.size + run > size { fail Damaged.bad_literals }
+    if used + run > literals.size or output.size + run > end { fail Damaged.bad_literals }
     output.extend(literals[used..used + run])
     used += run
 
     copy_size = 4 + read_length(token / 16, literals, edit used)
     if distance > output.size { fail Damaged.copy_before_start }
-    if output.size + copy_size > size { fail Damaged.copy_past_end }
+    if output.size + copy_size > end { fail Damaged.copy_past_end }
     for _ in 0..copy_size { output.push(output[output.size - distance]) }
   }
 
   output.extend(literals[used..])
-  if output.size != size { fail Damaged.bad_literals }
-  output
+  if output.size != end { fail Damaged.bad_literals }
+  output.split_off(end - size)
 }
 
 fn number(block: [u8], width: Int, index: Int) -> Int {

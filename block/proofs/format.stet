@@ -3,29 +3,36 @@
 part of format
 
 // Bytes that repeat at a distance are the ones that a copy gives.
-pub proof fn copy_gives(bytes: [u8], start: Int, end: Int, distance: Int) {
-  require is_copy(bytes, start, end, distance)
+pub proof fn copy_gives(dictionary: [u8], bytes: [u8], start: Int, end: Int, distance: Int) {
+  require is_copy_with(dictionary, bytes, start, end, distance)
   decreases end - start
-  claim with_copy(bytes[..start], distance, end - start) == bytes[..end]
+  claim with_copy(dictionary, bytes[..start], distance, end - start) == bytes[..end]
 
-  if end > start { copy_gives(bytes, start, end - 1, distance) }
+  if end > start { copy_gives(dictionary, bytes, start, end - 1, distance) }
 }
 
 // The first record that's refused gives the reason, whatever is decoded after it.
-pub proof fn first_refusal_counts(literals: [u8], records: [u8], later: Int, original_size: Int) {
+pub proof fn first_refusal_counts(
+  dictionary: [u8],
+  literals: [u8],
+  records: [u8],
+  later: Int,
+  original_size: Int,
+) {
   require 0 <= later <= records.size, later % 3 == 0
   decreases later
-  claim if after_records(literals, records[later..], original_size) fails reason {
-    after_records(literals, records, original_size) fails reason
+  claim if after_records(dictionary, literals, records[later..], original_size) fails reason {
+    after_records(dictionary, literals, records, original_size) fails reason
   }
 
   if later > 0 {
-    first_refusal_counts(literals, records[3..], later - 3, original_size)
+    first_refusal_counts(dictionary, literals, records[3..], later - 3, original_size)
   }
 }
 
 // A run and a true repeat, written as the format says, carry the output on to the repeat's end.
 pub proof fn one_more_record(
+  dictionary: [u8],
   literals: [u8],
   records: [u8],
   input: [u8],
@@ -34,46 +41,55 @@ pub proof fn one_more_record(
   end: Int,
   distance: Int,
 ) {
-  require gives_prefix(literals, records, input, run_start), is_copy(input, start, end, distance)
+  require gives_prefix(dictionary, literals, records, input, run_start),
+    is_copy_with(dictionary, input, start, end, distance)
   require 0 <= run_start <= start, start + 4 <= end, distance <= 65_536, input.size <= 1 << 56
 
   spec run = start - run_start
   spec more = varint_of(run) + input[run_start..start] + varint_of(end - start - 4)
   spec all_records = record_of(run, end - start, distance) + records
-  claim gives_prefix(literals + more, all_records, input, end)
+  claim gives_prefix(dictionary, literals + more, all_records, input, end)
 
   all = literals + more
   used = literals.size + varint_of(run).size + run
-  more_literals(literals, more, records, input.size)
-  copy_gives(input, start, end, distance)
+  more_literals(dictionary, literals, more, records, input.size)
+  copy_gives(dictionary, input, start, end, distance)
   prove after_run(all, min(run, 15), input.size, Progress {
     used: literals.size,
     output: input[..run_start],
   }) == Progress { used, output: input[..start] }
 
-  prove after_copy(all, min(end - start - 4, 15), distance, input.size, Progress {
+  prove after_copy(dictionary, all, min(end - start - 4, 15), distance, input.size, Progress {
     used,
     output: input[..start],
   }) == Progress { used: all.size, output: input[..end] }
 }
 
 // The rest of the input can follow as literals.
-pub proof fn last_literals(literals: [u8], records: [u8], input: [u8], end: Int) {
-  require 0 <= end <= input.size, gives_prefix(literals, records, input, end)
-  claim records.size % 3 == 0, unpacked(literals + input[end..], records, input.size) == input
+pub proof fn last_literals(dictionary: [u8], literals: [u8], records: [u8], input: [u8], end: Int) {
+  require 0 <= end <= input.size, gives_prefix(dictionary, literals, records, input, end)
+  claim records.size % 3 == 0,
+    unpacked(dictionary, literals + input[end..], records, input.size) == input
 
-  more_literals(literals, input[end..], records, input.size)
+  more_literals(dictionary, literals, input[end..], records, input.size)
 }
 
 // Records that were accepted don't look at literals that are added later.
-proof fn more_literals(literals: [u8], more: [u8], records: [u8], original_size: Int) {
+proof fn more_literals(
+  dictionary: [u8],
+  literals: [u8],
+  more: [u8],
+  records: [u8],
+  original_size: Int,
+) {
   decreases records.size
-  claim if after_records(literals, records, original_size) returns done {
-    after_records(literals + more, records, original_size) == done
+  claim if after_records(dictionary, literals, records, original_size) returns done {
+    after_records(dictionary, literals + more, records, original_size) == done
   }
 
-  if records.size >= 3 and after_records(literals, records[3..], original_size) returns before {
-    more_literals(literals, more, records[3..], original_size)
+  if records.size >= 3
+      and after_records(dictionary, literals, records[3..], original_size) returns before {
+    more_literals(dictionary, literals, more, records[3..], original_size)
     length_ignores_more(literals, more, before.used, Int(records[0]) % 16)
     if after_run(literals, Int(records[0]) % 16, original_size, before) returns between {
       length_ignores_more(literals, more, between.used, Int(records[0]) / 16)

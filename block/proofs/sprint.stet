@@ -4,6 +4,7 @@ part of sprint
 
 // A run whose length takes at most one byte has been moved, and the format would do the same.
 proof fn run_is_decoded(
+  dictionary: [u8],
   body: [u8],
   literals_size: Int,
   before: [u8],
@@ -11,7 +12,9 @@ proof fn run_is_decoded(
   output: [u8],
   to: Place,
 ) {
-  require is_reached(body, literals_size, before, from), not from.is_past_run, to.is_past_run
+  require is_reached(dictionary, body, literals_size, before, from),
+    not from.is_past_run,
+    to.is_past_run
   require literals_size + 3 <= from.unread <= body.size, to.unread == from.unread
   require from.used <= to.used < literals_size
   require from.at <= to.at <= output.size == before.size, output[..from.at] == before[..from.at]
@@ -27,11 +30,12 @@ proof fn run_is_decoded(
 
   require output[from.at..to.at] == body[to.used - run..to.used]
 
-  claim is_reached(body, literals_size, output, to)
+  claim is_reached(dictionary, body, literals_size, output, to)
 }
 
 // The same, for the copy that ends the record.
 proof fn copy_is_decoded(
+  dictionary: [u8],
   body: [u8],
   literals_size: Int,
   before: [u8],
@@ -39,7 +43,9 @@ proof fn copy_is_decoded(
   output: [u8],
   to: Place,
 ) {
-  require is_reached(body, literals_size, before, from), from.is_past_run, not to.is_past_run
+  require is_reached(dictionary, body, literals_size, before, from),
+    from.is_past_run,
+    not to.is_past_run
   require to.unread + 3 == from.unread <= body.size, from.used < literals_size <= to.unread
   require from.at <= to.at <= output.size == before.size, output[..from.at] == before[..from.at]
 
@@ -55,7 +61,7 @@ proof fn copy_is_decoded(
 
   require format.is_copy(output, from.at, to.at, distance)
 
-  claim is_reached(body, literals_size, output, to)
+  claim is_reached(dictionary, body, literals_size, output, to)
 
-  format.copy_gives(output, from.at, to.at, distance)
+  format.copy_gives(dictionary, output, from.at, to.at, distance)
 }
