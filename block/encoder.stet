@@ -1,6 +1,7 @@
 // Finds an input's repeats, with one probe of a small hash table at each position that it visits.
 
 import ./format
+import ./hash { slot_for }
 import ./pace { Stride, misses_per_stride }
 import ./record { max_distance }
 import ./repeats { Hit, word_size }
@@ -12,14 +13,6 @@ const table_bits = 13
 // A small input gets a small table, since clearing the large one would be much of its time.
 const small_table_bits = 10
 const small_size = 1 << small_table_bits
-
-// Hashing more bytes than the shortest copy has favors long repeats. That makes fewer records,
-// which speeds up both directions.
-const hashed_bytes = 6
-
-// This is 2^64 over the golden ratio, which spreads a word's bytes over the top bits of a product.
-// The shift drops the bytes that aren't hashed.
-const multiplier = u64(0x9e37_79b9_7f4a_7c15) <<% (64 - 8 * hashed_bytes)
 
 // An input is seldom in the cache, so it's asked for this far ahead of the probes.
 const lookahead = 1024
@@ -112,8 +105,6 @@ inline fn pack_with_table<bits>(input: [u8], edit body: [u8], is_near: Bool) -> 
   proof format.last_literals([], body[..gap.start], body[gap.end..], input, run_start)
   writer.finish(input[run_start..], edit body, gap)
 }
-
-inline fn slot_for<bits>(word: u64) -> Size { Int((word *% multiplier) >> (64 - bits)) }
 
 // The last position before `at` with these low bits. If the slot is too old for a copy to reach,
 // that's some other position, which is as safe to compare with as a hash collision is.

@@ -22,7 +22,7 @@ pub inline fn start_of(input: [u8], hit: Hit, run_start: Size) -> Size {
   claim result == run_start or not is_copy(input, result - 1, hit.at, hit.at - hit.from)
 
   if hit.from >= word_size {
-    proof words_agree(input, hit.at - word_size, hit.from - word_size)
+    proof words_agree(input, hit.at - word_size, input, hit.from - word_size)
     difference = input.load_le64(hit.at - word_size) ^ input.load_le64(hit.from - word_size)
     if difference != 0 {
       return max(hit.at - difference.leading_zeros() / 8, run_start)
@@ -43,7 +43,7 @@ fn follow_backward(input: [u8], hit: Hit, run_start: Size) -> Size {
   while at >= distance + word_size {
     invariant is_copy(input, at, hit.at, distance)
 
-    proof words_agree(input, at - word_size, at - word_size - distance)
+    proof words_agree(input, at - word_size, input, at - word_size - distance)
     difference = input.load_le64(at - word_size) ^ input.load_le64(at - word_size - distance)
     at -= difference.leading_zeros() / 8
     if difference != 0 or at <= run_start { return max(at, run_start) }
@@ -63,7 +63,7 @@ pub inline fn end_of(input: [u8], hit: Hit) -> Size {
 
   at = hit.at + min_copy_size
   if at + row_size <= input.size {
-    found = differences(input, at, hit.from + min_copy_size)
+    found = differences(input, at, input, hit.from + min_copy_size)
     if found != 0 { return at + found.trailing_zeros() }
   }
 
@@ -79,7 +79,7 @@ simd fn follow_forward(input: [u8], start: Size, distance: Size) -> Size {
 
   var at: Size = start
   while at + row_size <= input.size {
-    found = differences(input, at, at - distance)
+    found = differences(input, at, input, at - distance)
     if found != 0 { return at + found.trailing_zeros() }
     at += row_size
   }
@@ -87,7 +87,7 @@ simd fn follow_forward(input: [u8], start: Size, distance: Size) -> Size {
   while at + word_size <= input.size {
     invariant is_copy(input, start, at, distance)
 
-    proof words_agree(input, at, at - distance)
+    proof words_agree(input, at, input, at - distance)
     difference = input.load_le64(at) ^ input.load_le64(at - distance)
     if difference != 0 { return at + difference.trailing_zeros() / 8 }
     at += word_size
@@ -98,13 +98,13 @@ simd fn follow_forward(input: [u8], start: Size, distance: Size) -> Size {
 }
 
 // Returns a bit for each place where the two rows differ.
-inline fn differences(input: [u8], a: Size, b: Size) -> u32 {
-  require a + row_size <= input.size, b + row_size <= input.size
-  claim every k in 0..row_size { has_bit32(result, k) == (input[a + k] != input[b + k]) }
+inline fn differences(input: [u8], a: Size, source: [u8], b: Size) -> u32 {
+  require a + row_size <= input.size, b + row_size <= source.size
+  claim every k in 0..row_size { has_bit32(result, k) == (input[a + k] != source[b + k]) }
 
   var found: u32 = 0
   for k in 0..row_size {
-    found |= if input[a + k] != input[b + k] { u32(1) << k } else { 0 }
+    found |= if input[a + k] != source[b + k] { u32(1) << k } else { 0 }
   }
 
   found
