@@ -55,6 +55,7 @@ pub fn compress(input: [u8], edit output: [u8]) -> Size fails OutputTooSmall {
 
   // By the format's rules, the block decodes to the input.
   claim if succeeds { format.decoded(output[..result], []) == input }
+  claim if succeeds { dictionary_id(output) is none }
 
   // The header gives the block's size and the input's, whatever follows it in the buffer.
   claim if succeeds {
@@ -70,15 +71,61 @@ pub fn compress(input: [u8], edit output: [u8]) -> Size fails OutputTooSmall {
     output[0] < 0x80 and output[result - input.size..result] == input
   }
 
+  write_block(input, edit output, none)
+}
+
+// Does the same, and may copy from the dictionary. The block only names it if it does.
+pub fn compress_with(input: [u8], edit output: [u8], dictionary: Dictionary) -> Size
+    fails OutputTooSmall {
+  claim never allocates
+  claim terminates
+  claim fails == (output.size < input.size + 8)
+  claim if fails { output == old output }
+  claim if fails OutputTooSmall { needed } { needed == input.size + 8 }
+  claim if succeeds { output[input.size + 8..] == (old output)[input.size + 8..] }
+
+  // By the format's rules, the block decodes to the input.
+  claim if succeeds { format.decoded(output[..result], dictionary.bytes) == input }
+
+  // The block names this dictionary if it copies from it, and otherwise names none.
+  claim if succeeds { suits(output, dictionary) }
+  claim if succeeds and dictionary_id(output) is not none {
+    format.decoded(output[..result], []) fails :copy_before_start
+  }
+
+  // The header gives the block's size and the input's, whatever follows it in the buffer.
+  claim if succeeds {
+    sizes(output) == Sizes { block: result, original: input.size }
+  }
+
+  // Either the block is smaller than the input, or it's the input itself behind a short header.
+  claim if succeeds {
+    result <= input.size + 8 and result <= max_compressed_size(input.size)
+  }
+
+  claim if succeeds and result >= input.size {
+    output[0] < 0x80 and output[result - input.size..result] == input
+  }
+
+  write_block(input, edit output, dictionary)
+}
+
+inline fn write_block(input: [u8], edit output: [u8], dictionary: read Dictionary?) -> Size
+    fails OutputTooSmall {
   needed = max_compressed_size(input.size)
   if output.size < needed { fail OutputTooSmall { needed } }
 
   // A packed block has to be smaller than the input, so that's all the room it gets.
   body_start = header.packed_size(input.size)
   if body_start < input.size
-      and encoder.pack(input, edit output[body_start..input.size - 1]) is some(body) {
+      and encoder.pack(input, edit output[body_start..input.size - 1], dictionary) is some(body) {
     header.write_packed(edit output, input.size, body)
-    return body_start + body.size()
+    size = body_start + body.size()
+    if not body.uses_dictionary { return size }
+    if dictionary is some(given) and size + header.id_size < input.size {
+      header.add_id(edit output, body_start, body.size(), given.id)
+      return size + header.id_size
+    }
   }
 
   start = header.write_plain(edit output, input.size)

@@ -1,5 +1,7 @@
 // Finds an input's repeats, with one probe of a small hash table at each position that it visits.
+// Where that misses and there's a dictionary, the dictionary's own table is probed too.
 
+import ./dictionary as dictionaries { Dictionary }
 import ./format
 import ./hash { slot_for }
 import ./pace { Stride, misses_per_stride }
@@ -19,16 +21,30 @@ const lookahead = 1024
 const cache_line = 64
 
 // Writes the input's literals and records at the start of `body`. Returns none if they don't fit.
-pub fn pack(input: [u8], edit body: [u8]) -> Body? {
+pub inline fn pack(input: [u8], edit body: [u8], dictionary: read Dictionary?) -> Body? {
   claim if result is some(done) { done.size() <= body.size }
   claim if result is some(done) { done.gives(body, input) }
 
-  if input.size <= small_size {
+  if dictionary is some(given) {
+    pack_with_dictionary(input, edit body, given)
+  } else if input.size <= small_size {
     pack_near<small_table_bits>(input, edit body)
   } else if input.size <= max_distance {
     pack_near<table_bits>(input, edit body)
   } else {
     pack_far(input, edit body)
+  }
+}
+
+// This has its own copy of the code, so that an input with no dictionary pays nothing for it.
+simd fn pack_with_dictionary(input: [u8], edit body: [u8], dictionary: Dictionary) -> Body? {
+  claim if result is some(done) { done.size() <= body.size }
+  claim if result is some(done) { done.gives(body, input) }
+
+  if input.size <= small_size {
+    pack_with_table<small_table_bits>(input, edit body, dictionary, is_near: true)
+  } else {
+    pack_with_table<table_bits>(input, edit body, dictionary, is_near: false)
   }
 }
 
@@ -39,17 +55,22 @@ simd fn pack_near<bits>(input: [u8], edit body: [u8]) -> Body? {
   claim if result is some(done) { done.size() <= body.size }
   claim if result is some(done) { done.gives(body, input) }
 
-  pack_with_table<bits>(input, edit body, is_near: true)
+  pack_with_table<bits>(input, edit body, none, is_near: true)
 }
 
 simd fn pack_far(input: [u8], edit body: [u8]) -> Body? {
   claim if result is some(done) { done.size() <= body.size }
   claim if result is some(done) { done.gives(body, input) }
 
-  pack_with_table<table_bits>(input, edit body, is_near: false)
+  pack_with_table<table_bits>(input, edit body, none, is_near: false)
 }
 
-inline fn pack_with_table<bits>(input: [u8], edit body: [u8], is_near: Bool) -> Body? {
+inline fn pack_with_table<bits>(
+  input: [u8],
+  edit body: [u8],
+  dictionary: read Dictionary?,
+  is_near: Bool,
+) -> Body? {
   require not is_near or input.size <= max_distance
   claim if result is some(done) { done.size() <= body.size }
   claim if result is some(done) { done.gives(body, input) }
@@ -59,7 +80,7 @@ inline fn pack_with_table<bits>(input: [u8], edit body: [u8], is_near: Bool) -> 
   // Each slot has the low 16 bits of a position that has been passed. At first that's position 0.
   var table = [u16(0); 1 << bits]
   var gap = Gap { start: 0, end: body.size }
-  var run_start: Size = 0, at: Size = 1, stride: Stride = 1
+  var run_start: Size = 0, at: Size = 1, stride: Stride = 1, uses_dictionary = false
 
   // A probe reads a whole word, so none is made in the last seven bytes.
   probes_end = input.size - word_size + 1
@@ -78,21 +99,25 @@ inline fn pack_with_table<bits>(input: [u8], edit body: [u8], is_near: Bool) -> 
       word = input.load_le64(at)
       low_bits = replace(edit table[slot_for<bits>(word)], u16.wrap(at))
       from: Size = if is_near { low_bits } else { latest_with(low_bits, at) }
-      if input.load_le32(from) != u32.wrap(word) {
+      repeat = if input.load_le32(from) == u32.wrap(word) {
+        hit = Hit { at, from }
+        proof repeats.hit_matches(input, hit)
+        end = repeats.end_of(input, hit)
+        Repeat { start: repeats.start_of(input, hit, run_start), end, distance: at - from }
+      } else if dictionary is some(given) and dictionaries.probe(given, word, at) is some(found) {
+        uses_dictionary = true
+        repeats.from_dictionary(given.bytes, found, input, at, run_start)
+      } else {
         at += stride
         continue
       }
 
-      hit = Hit { at, from }
-      proof repeats.hit_matches(input, hit)
-      end = repeats.end_of(input, hit)
-
       // The positions inside a repeat aren't visited. Noting one near its end finds more repeats.
+      end = repeat.end
       if end < probes_end {
         table[slot_for<bits>(input.load_le64(end - 2))] = u16.wrap(end - 2)
       }
 
-      repeat = Repeat { start: repeats.start_of(input, hit, run_start), end, distance: at - from }
       gap = try writer.add(input, run_start, repeat, edit body, gap)
       input.prefetch(end + lookahead)
       (run_start, at, stride) = (end, end, 1)
@@ -103,7 +128,7 @@ inline fn pack_with_table<bits>(input: [u8], edit body: [u8], is_near: Bool) -> 
   }
 
   proof format.last_literals([], body[..gap.start], body[gap.end..], input, run_start)
-  writer.finish(input[run_start..], edit body, gap)
+  writer.finish(input[run_start..], edit body, gap, uses_dictionary)
 }
 
 // The last position before `at` with these low bits. If the slot is too old for a copy to reach,

@@ -10,7 +10,7 @@ const max_width = 7
 
 // A packed block with this flag has a dictionary's id after its numbers.
 const id_flag: u8 = 0x40
-const id_size = 4
+pub const id_size = 4
 
 // How many bytes each of a header's numbers takes.
 type Width = Int where 0 <= it <= max_width
@@ -100,6 +100,16 @@ pub fn write_packed(edit output: [u8], original_size: Size, body: Body) {
   write_number(edit output, 1, width, original_size)
   write_number(edit output, 1 + width, width, body.literals_size)
   write_number(edit output, 1 + 2 * width, width, body.record_count)
+}
+
+// Makes the packed block at the start of `output` name a dictionary. Only a finished body shows
+// whether it has to, so the body is moved up to make room for the id.
+pub fn add_id(edit output: [u8], body_start: Size, body_size: Size, id: u32) {
+  require 1 <= body_start, body_start + id_size + body_size <= output.size
+
+  output.copy_items(body_start, body_start + id_size, body_size)
+  output.store_le32(body_start, id)
+  output[0] |= id_flag
 }
 
 inline fn width_of(original_size: Size) -> Width {

@@ -3,8 +3,9 @@
 
 part proofs/repeats
 
-import ./format { is_copy }
+import ./format { is_copy, is_copy_with }
 import ./record { max_distance, min_copy_size }
+import ./writer { Repeat }
 
 pub const word_size = 8
 
@@ -95,6 +96,64 @@ simd fn follow_forward(input: [u8], start: Size, distance: Size) -> Size {
 
   while at < input.size and input[at] == input[at - distance] { at += 1 }
   at
+}
+
+// Follows a repeat whose four bytes at `at` are the same as those at `from` in the dictionary.
+pub inline fn from_dictionary(
+  dictionary: [u8],
+  from: Size,
+  input: [u8],
+  at: Size,
+  run_start: Size,
+) -> Repeat {
+  require from + min_copy_size <= dictionary.size, run_start <= at, at + min_copy_size <= input.size
+  require at + dictionary.size - from <= max_distance
+  proved require dictionary.load_le32(from) == input.load_le32(at)
+  claim run_start <= result.start <= at, at + min_copy_size <= result.end <= input.size
+  claim result.distance > result.start
+  claim is_copy_with(dictionary, input, result.start, result.end, result.distance)
+
+  distance = at + dictionary.size - from
+  start = at - shared_suffix(input[run_start..at], dictionary[..from])
+  var end = at
+    + min_copy_size
+    + shared_prefix(input[at + min_copy_size..], dictionary[from + min_copy_size..])
+
+  // A repeat that gets to the dictionary's end can run on into the input's own first bytes.
+  if end == distance { end = follow_forward(input, end, distance) }
+  Repeat { start, end, distance }
+}
+
+// Returns how many bytes the two start with that are the same.
+inline fn shared_prefix(a: [u8], b: [u8]) -> Size {
+  claim result <= min(a.size, b.size), a[..result] == b[..result]
+
+  most = min(a.size, b.size)
+  var size: Size = 0
+  while size + row_size <= most {
+    found = differences(a, size, b, size)
+    if found != 0 { return size + found.trailing_zeros() }
+    size += row_size
+  }
+
+  while size + word_size <= most {
+    proof words_agree(a, size, b, size)
+    difference = a.load_le64(size) ^ b.load_le64(size)
+    if difference != 0 { return size + difference.trailing_zeros() / 8 }
+    size += word_size
+  }
+
+  while size < most and a[size] == b[size] { size += 1 }
+  size
+}
+
+// Returns how many bytes the two end with that are the same. That's seldom more than a stride.
+inline fn shared_suffix(a: [u8], b: [u8]) -> Size {
+  claim result <= min(a.size, b.size), a[a.size - result..] == b[b.size - result..]
+
+  var size: Size = 0
+  while size < min(a.size, b.size) and a[a.size - 1 - size] == b[b.size - 1 - size] { size += 1 }
+  size
 }
 
 // Returns a bit for each place where the two rows differ.

@@ -14,8 +14,8 @@ pub data Gap { start: Size, end: Size } where start <= end
 // A stretch of the input that's the same as the one `distance` bytes before it.
 pub data Repeat { start: Size, end: Size, distance: Distance } where start + min_copy_size <= end
 
-// The sizes of a finished body's two parts.
-pub data Body { literals_size: Size, record_count: Size }
+// The sizes of a finished body's two parts, and whether any of its copies is from a dictionary.
+pub data Body { literals_size: Size, record_count: Size, uses_dictionary: Bool }
 
 pub fn Body.size(self) -> Int { @literals_size + record.size * @record_count }
 
@@ -140,7 +140,7 @@ fn add_exactly(
 
 // Writes the literals that follow the last repeat, and moves the records up to them. Returns none
 // if they don't fit.
-pub fn finish(tail: [u8], edit body: [u8], gap: Gap) -> Body? {
+pub fn finish(tail: [u8], edit body: [u8], gap: Gap, uses_dictionary: Bool) -> Body? {
   require gap.end <= body.size
   claim if result is some(done) { done.size() <= body.size }
   claim if result is some(done) { body[..done.literals_size] == (old body)[..gap.start] + tail }
@@ -153,7 +153,7 @@ pub fn finish(tail: [u8], edit body: [u8], gap: Gap) -> Body? {
   records_size = body.size - gap.end
   body[gap.start..literals_size].copy_from(tail)
   body.copy_items(gap.end, literals_size, records_size)
-  Body { literals_size, record_count: records_size / record.size }
+  Body { literals_size, record_count: records_size / record.size, uses_dictionary }
 }
 
 // Writes a length's varint if it needs one, and returns where the next byte goes, or none if it

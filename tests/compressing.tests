@@ -1,7 +1,7 @@
 // Checks the compressor's blocks against the plain version's, the decoder and the model.
 
 import random
-import squeeze
+import squeeze { Dictionary, OutputTooSmall }
 import ./helpers { compressed, decompressed, noise }
 import ./model { Step, packed_block }
 import ./plain
@@ -170,4 +170,125 @@ test "a repeated pattern of any length is found after a long stretch of noise" {
   // At a stride near 50, one probe in 50 lands where one did a pattern ago. So finding the pattern
   // takes some 2,500 bytes, and what comes before that find is kept as whole patterns.
   expect compressed(before + pattern.repeat(8)).size - before.size < 2 * pattern.size + 2500
+}
+
+// A dictionary, as the package and the plain version prepare it.
+data Both { fast: Dictionary, slow: plain.Shared }
+
+fn Both.new(bytes: [u8]) -> Both {
+  Both { fast: Dictionary(bytes), slow: plain.Shared.new(bytes) }
+}
+
+// Expects all that holds of any input's block with this dictionary, and returns the block.
+fn Both.checked_block(self, input: [u8]) -> List<u8> {
+  block = compressed(input, @fast)
+  expect block == plain.compress(input, @slow)
+  expect block.size <= input.size + 8
+  expect if is_plain(block) { block.ends_with(input) } else { block.size < input.size }
+  expect decompressed(block, input.size, @fast) == input
+  expect model.decode(block, input.size, @fast.bytes) == some(input.list())
+  if squeeze.dictionary_id(block) is some(id) {
+    // It does copy from the dictionary, since the same records are refused with no id.
+    expect id == @fast.id
+    id_at = 1 + 3 * Int(block[0] % 8)
+    unnamed = concat([[block[0] - 0x40], block[1..id_at], block[id_at + 4..]])
+    expect decompressed(unnamed, input.size) fails squeeze.Damaged.copy_before_start
+  } else {
+    expect decompressed(block, input.size) == input
+  }
+
+  block
+}
+
+test "a thousand small messages only shrink with a dictionary" {
+  shipments = Both(samples.early_shipments())
+  messages = List.filled_by(1000, i => samples.shipment(1000 + i))
+  expect messages.sum(message => message.size) == 127_571
+  expect messages.sum(message => compressed(message).size) == 129_571
+
+  blocks = messages.map(message => shipments.checked_block(message))
+  expect blocks.sum(block => block.size) <= 32_000
+  expect blocks.all(block => squeeze.dictionary_id(block) == 0x4509_6bb7)
+
+  // Using the dictionary hasn't changed it.
+  expect compressed(messages[0], shipments.fast) == blocks[0]
+}
+
+test "a block that doesn't copy from the dictionary doesn't name it" {
+  shipments = Both(samples.early_shipments())
+  expect shipments.checked_block("") == [0]
+  expect shipments.checked_block(noise(1000)) == concat([[u8(2), 0xe8, 3], noise(1000)])
+
+  zeros = shipments.checked_block(List.filled(1000, u8(0)))
+  expect not is_plain(zeros) and squeeze.dictionary_id(zeros) is none
+
+  // This saves one byte, so it would be plain if room were kept for an id.
+  expect shipments.checked_block("abcdeabcdeabc").size == 12
+}
+
+test "a block that names a dictionary is packed only if that saves a byte, counting the id" {
+  // Packed, these take a header of four bytes, the id and a record.
+  letters = Both("abcdefghijklmnop")
+  expect letters.checked_block("abcdefghijkl").size == 11
+  expect is_plain(letters.checked_block("abcdefghijk"))
+}
+
+test "a repeat runs on from the dictionary's end into the input" {
+  bytes = noise(65_536)
+  full = Both(bytes)
+  block = full.checked_block(bytes.last_items(1000).repeat(200))
+  expect block == packed_block(
+    200_000,
+    [Step { run: [], size: 200_000, distance: 1000 }],
+    "",
+    id: full.fast.id,
+  )
+  expect block.size < 200
+}
+
+test "a repeat is found up to 65,536 bytes back in a dictionary, and no further" {
+  (phrase, distance) = (noise(60), each(65_535, 65_536, 65_537))
+  lead = List.filled(each(20, 65_400), u8(1))
+  dictionary = Both(phrase + List.filled(distance - phrase.size - lead.size, u8(0)))
+  expect dictionary.checked_block(lead + phrase).contains(phrase) == (distance > 65_536)
+}
+
+test "a longer dictionary gives the same blocks as its last 65,536 bytes" {
+  bytes = noise(70_000)
+  input = concat([bytes[4464..4600], bytes[100..200], bytes[69_900..]])
+  block = Both(bytes).checked_block(input)
+  expect block == compressed(input, Dictionary(bytes[70_000 - 65_536..]))
+  expect block.size < 200 and block.contains(bytes[100..200])
+}
+
+test "an empty dictionary gives the same blocks as none" (pieces: List<Piece>) {
+  input = joined(pieces)
+  expect compressed(input, Dictionary("")) == compressed(input)
+}
+
+test "any mix of noise, runs and repeats, cut into a dictionary and an input" (
+  pieces: List<Piece>,
+  cut: u16,
+) {
+  bytes = joined(pieces)
+  size = Int(cut) % (bytes.size + 1)
+  _ = Both(bytes[..size]).checked_block(bytes[size..])
+}
+
+test "every short dictionary and input of a repeated pattern" {
+  text = noise(each(1, 5, 8, 33)).repeat(100)
+  for cut in [1, 7, 8, 9, 15, 16, 40, 45] {
+    dictionary = Both(text[..cut])
+    for size in 0..=50 { _ = dictionary.checked_block(text[cut..cut + size]) }
+  }
+}
+
+test "a buffer has to hold the worst case with a dictionary too" {
+  var short = [u8(7); 23]
+  expect squeeze.compress_with(
+    "abcdefghabcdefgh",
+    edit short,
+    Dictionary("abcdefgh"),
+  ) fails OutputTooSmall { needed: 24 }
+  expect short == [u8(7); 23]
 }

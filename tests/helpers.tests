@@ -5,11 +5,16 @@ import squeeze { Dictionary }
 
 const stale: u8 = 0xee
 
+pub fn compress(input: [u8], edit output: [u8], dictionary: read Dictionary?) -> Size {
+  given = dictionary else return squeeze.compress(input, edit output)
+  squeeze.compress_with(input, edit output, given)
+}
+
 // Also expects what follows the worst-case size to be left as it was.
-pub fn compressed(input: [u8]) -> List<u8> {
+pub fn compressed(input: [u8], dictionary: read Dictionary? = none) -> List<u8> {
   worst = squeeze.max_compressed_size(input.size)
   var block = List.filled(worst + 40, stale)
-  size = squeeze.compress(input, edit block)
+  size = compress(input, edit block, dictionary)
   expect block[worst..].all(byte => byte == stale)
   block.truncate(size)
   block

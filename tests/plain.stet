@@ -1,30 +1,48 @@
 // Both directions, written plainly and a byte at a time. The package has to write the same blocks
 // as this does, and to refuse a damaged one for the same reason. They share no code.
 
+import crc
 import leb128
 import squeeze { Damaged, Dictionary, DictionaryNeeded, OutputTooSmall }
 
-pub fn compress(input: [u8]) -> List<u8> {
+// A dictionary's bytes and id, and the last position in it that has each hash.
+pub type Shared { bytes: List<u8> = [], id: u32 = 0, table: List<Int> = [] }
+
+pub fn Shared.new(bytes: [u8]) -> Shared {
+  kept = bytes.last_items(65_536)
+  var table = List.filled(1 << 16, 0)
+  for at in 0..=kept.size - 8 { table[hash(kept, at, 16)] = at }
+  Shared { bytes: kept, id: crc.crc32(0, kept), table }
+}
+
+pub fn compress(input: [u8], shared: Shared = Shared {}) -> List<u8> {
   bits = if input.size <= 1024 { 10 } else { 13 }
   var table = List.filled(1 << bits, 0), literals = List<u8>(), records = List<[u8; 3]>()
-  var run_start = 0, at = 1, pace = 64
+  var run_start = 0, at = 1, pace = 64, has_id = false
   while at + 8 <= input.size {
     // A position that's too far back stands for the nearest one with the same low 16 bits.
     slot = hash(input, at, bits)
-    distance = 1 + (at - 1 - table[slot]) % 65_536
+    var distance = 1 + (at - 1 - table[slot]) % 65_536, first = 0
     table[slot] = at
-    if any k in 0..4 { input[at + k] != input[at + k - distance] } {
+    if not is_hit(shared, input, at, distance) and shared.bytes.size >= 8 {
+      first = -shared.bytes.size
+      distance = at - first - shared.table[hash(input, at, 16)]
+    }
+
+    if not is_hit(shared, input, at, distance) {
       at += pace / 64
       pace = if pace + 1 < 65 * 64 { pace + 1 } else { 32 * 64 }
       continue
     }
 
     var start = at
-    while start > max(run_start, distance) and input[start - 1] == input[start - 1 - distance] {
+    while start > max(run_start, first + distance)
+        and is_repeated(shared, input, start - 1, distance) {
       start -= 1
     }
 
-    while at < input.size and input[at] == input[at - distance] { at += 1 }
+    while at < input.size and is_repeated(shared, input, at, distance) { at += 1 }
+    if distance > start { has_id = true }
     run_code = put_length(edit literals, start - run_start)
     literals.extend(input[run_start..start])
     copy_code = put_length(edit literals, at - start - 4)
@@ -37,9 +55,20 @@ pub fn compress(input: [u8]) -> List<u8> {
   }
 
   literals.extend(input[run_start..])
-  var packed = header(0x80, [input.size, literals.size, records.size]) + literals
+  var packed = header(if has_id { 0xc0 } else { 0x80 }, [input.size, literals.size, records.size])
+  if has_id { packed.put_le32(shared.id) }
+  packed.extend(literals)
   for record in reverse records { packed.extend(record) }
   if packed.size < input.size { packed } else { header(0, [input.size]) + input }
+}
+
+fn is_hit(shared: Shared, input: [u8], at: Int, distance: Int) -> Bool {
+  distance <= 65_536 and every k in 0..4 { is_repeated(shared, input, at + k, distance) }
+}
+
+fn is_repeated(shared: Shared, input: [u8], at: Int, distance: Int) -> Bool {
+  from = at - distance
+  input[at] == if from < 0 { shared.bytes[shared.bytes.size + from] } else { input[from] }
 }
 
 fn hash(input: [u8], at: Int, bits: Int) -> Int {
