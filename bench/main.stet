@@ -2,14 +2,9 @@
 
 import io
 import squeeze
+import ./speed { best_speed }
 
 const block_sizes = [256, 4096, 65_536, 4_194_304]
-const rounds = 20
-
-// The clock counts whole microseconds, so it can't time a much shorter round well.
-const shortest_round = 1ms
-
-type RoundTime = Duration where it >= shortest_round
 
 // The speeds are in MB/s.
 data Measurement { ratio: F64, compressing: F64, decompressing: F64 }
@@ -56,23 +51,3 @@ fn measure(input: [u8], block_size: Size) -> Measurement {
   if output != input { panic("the blocks didn't decode to the input") }
   Measurement { ratio: F64(input.size) / F64(starts[pieces.size]), compressing, decompressing }
 }
-
-// The fastest round is the one that the machine's other work disturbed least. A round repeats the
-// work as often as it takes to be long enough.
-fn best_speed<E>(size: Size, work: fn() fails E) -> F64 fails E {
-  var best = 0.0, passes = 1, timed = 0
-  while timed < rounds {
-    start = Clock.monotonic()
-    for _ in 0..passes { work() }
-    if RoundTime.of(Clock.monotonic() - start) is some(time) {
-      best = max(best, speed(size * passes, time))
-      timed += 1
-    } else {
-      passes *= 2
-    }
-  }
-
-  best
-}
-
-fn speed(size: Int, time: RoundTime) -> F64 { F64(size) / time.float_seconds() / 1e6 }
