@@ -26,15 +26,33 @@ pub fn unpack(dictionary: [u8], body: [u8], literals_size: Size, edit output: [u
 
   if literals_size == body.size {
     finish(body, edit output)
+  } else if not dictionary.is_empty() {
+    unpack_with(dictionary, body, literals_size, edit output)
   } else if record.size * (output.size - literals_size)
       >= long_average * (body.size - literals_size) {
-    unpack_by<2>(dictionary, body, literals_size, edit output)
+    unpack_by<2>(body, literals_size, edit output)
   } else {
-    unpack_by<1>(dictionary, body, literals_size, edit output)
+    unpack_by<1>(body, literals_size, edit output)
   }
 }
 
-simd fn unpack_by<rows>(dictionary: [u8], body: [u8], literals_size: Size, edit output: [u8])
+// These two have their own copies of the loop, so a block with no dictionary pays nothing for one.
+simd fn unpack_by<rows>(body: [u8], literals_size: Size, edit output: [u8]) fails Damaged {
+  require literals_size <= body.size
+  proved require (body.size - literals_size) % record.size == 0
+
+  unpack_records<rows>([], body, literals_size, edit output)
+}
+
+simd fn unpack_with(dictionary: [u8], body: [u8], literals_size: Size, edit output: [u8])
+    fails Damaged {
+  require literals_size <= body.size
+  proved require (body.size - literals_size) % record.size == 0
+
+  unpack_records<2>(dictionary, body, literals_size, edit output)
+}
+
+inline fn unpack_records<rows>(dictionary: [u8], body: [u8], literals_size: Size, edit output: [u8])
     fails Damaged {
   require literals_size <= body.size
   proved require (body.size - literals_size) % record.size == 0
@@ -60,13 +78,30 @@ simd fn unpack_by<rows>(dictionary: [u8], body: [u8], literals_size: Size, edit 
       stop.unread - record.size - literals_size,
       output.size,
     )
-    place = decode_one(dictionary, body, literals_size, edit output, stop)
+    place = if dictionary.is_empty() {
+      decode_apart(body, literals_size, edit output, stop)
+    } else {
+      decode_one(dictionary, body, literals_size, edit output, stop)
+    }
   }
 }
 
-// Decodes what's left of the next record. This isn't inline, since its calls would push the
-// sprint's variables out of their registers.
-simd fn decode_one(
+// This isn't inline, since its calls would push the sprint's variables out of their registers. With
+// a dictionary, most of a small block's records leave the sprint, so there a call would cost more.
+simd fn decode_apart(body: [u8], literals_size: Size, edit output: [u8], start: Place) -> Place
+    fails Damaged {
+  require start.used <= literals_size, literals_size + record.size <= start.unread <= body.size
+  require start.at <= output.size
+  proved require is_reached([], body, literals_size, output, start)
+  claim if succeeds {
+    result.unread < start.unread and result.used <= literals_size and result.at <= output.size
+  }
+
+  decode_one([], body, literals_size, edit output, start)
+}
+
+// Decodes what's left of the next record.
+inline fn decode_one(
   dictionary: [u8],
   body: [u8],
   literals_size: Size,

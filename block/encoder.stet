@@ -26,7 +26,11 @@ pub inline fn pack(input: [u8], edit body: [u8], dictionary: read Dictionary?) -
   claim if result is some(done) { done.gives(body, input) }
 
   if dictionary is some(given) {
-    pack_with_dictionary(input, edit body, given)
+    if input.size <= small_size {
+      pack_with_dictionary<small_table_bits>(input, edit body, given)
+    } else {
+      pack_with_dictionary<table_bits>(input, edit body, given)
+    }
   } else if input.size <= small_size {
     pack_near<small_table_bits>(input, edit body)
   } else if input.size <= max_distance {
@@ -37,15 +41,11 @@ pub inline fn pack(input: [u8], edit body: [u8], dictionary: read Dictionary?) -
 }
 
 // This has its own copy of the code, so that an input with no dictionary pays nothing for it.
-simd fn pack_with_dictionary(input: [u8], edit body: [u8], dictionary: Dictionary) -> Body? {
+simd fn pack_with_dictionary<bits>(input: [u8], edit body: [u8], dictionary: Dictionary) -> Body? {
   claim if result is some(done) { done.size() <= body.size }
   claim if result is some(done) { done.gives(body, input) }
 
-  if input.size <= small_size {
-    pack_with_table<small_table_bits>(input, edit body, dictionary, is_near: true)
-  } else {
-    pack_with_table<table_bits>(input, edit body, dictionary, is_near: false)
-  }
+  pack_with_table<bits>(input, edit body, dictionary, is_near: false)
 }
 
 // In an input that a copy can reach right across, a slot has a whole position. That makes a probe

@@ -8,8 +8,8 @@ import ./writer { Body }
 const packed_flag: u8 = 0x80
 const max_width = 7
 
-// A packed block with this flag has a dictionary's id after its numbers.
-const id_flag: u8 = 0x40
+// A packed block with these flags has a dictionary's id after its numbers.
+const named_flags: u8 = 0xc0
 pub const id_size = 4
 
 // How many bytes each of a header's numbers takes.
@@ -42,10 +42,18 @@ pub fn read(bytes: [u8]) -> Header fails Damaged {
   }
 
   tag = bytes.first() else fail :truncated
-  is_packed = tag & packed_flag != 0
-  has_id = tag >= packed_flag | id_flag
-  flags = if has_id { packed_flag | id_flag } else { packed_flag }
-  width = Width.of(tag & ~flags) else fail :bad_header
+  width = Int(tag & max_width)
+  match tag & ~max_width {
+    0 => read_as(bytes, width, is_packed: false, has_id: false)
+    header.packed_flag => read_as(bytes, width, is_packed: true, has_id: false)
+    header.named_flags => read_as(bytes, width, is_packed: true, has_id: true)
+    else => fail :bad_header
+  }
+}
+
+// Each kind of block gets its own copy of this, since the header is much of a small block's time.
+inline fn read_as(bytes: [u8], width: Width, is_packed: Bool, has_id: Bool) -> Header
+    fails Damaged {
   numbers_end = 1 + if is_packed { 3 * width } else { width }
   literals_start = numbers_end + if has_id { id_size } else { 0 }
   if literals_start > bytes.size { fail :truncated }
@@ -109,7 +117,7 @@ pub fn add_id(edit output: [u8], body_start: Size, body_size: Size, id: u32) {
 
   output.copy_items(body_start, body_start + id_size, body_size)
   output.store_le32(body_start, id)
-  output[0] |= id_flag
+  output[0] |= named_flags
 }
 
 inline fn width_of(original_size: Size) -> Width {
