@@ -3,7 +3,7 @@
 
 import crc
 import random
-import squeeze
+import squeeze { Dictionary }
 import /bench/samples
 import /tests/plain
 
@@ -40,42 +40,72 @@ fn any_input(edit rng: random.Rng) -> List<u8> {
   }
 }
 
-fn checked_block(input: [u8]) -> List<u8> {
+fn checked_block(input: [u8], dictionary: read Dictionary?, shared: plain.Shared) -> List<u8> {
   var block = List.filled(squeeze.max_compressed_size(input.size), stale)
-  block.truncate(squeeze.compress(input, edit block))
-  if block != plain.compress(input) { panic("the block isn't the plain version's") }
-  if checked_output(block, input.size) != input { panic("the block didn't decode to its input") }
+  block.truncate(match dictionary {
+    some(given) => squeeze.compress_with(input, edit block, given)
+    none => squeeze.compress(input, edit block)
+  })
+
+  if block != plain.compress(input, shared) { panic("the block isn't the plain version's") }
+  if checked_output(block, input.size, dictionary) != input {
+    panic("the block didn't decode to its input")
+  }
+
   block
 }
 
+fn decompress(block: [u8], edit output: [u8], dictionary: read Dictionary?) -> Size {
+  given = dictionary else return squeeze.decompress(block, edit output)
+  squeeze.decompress_with(block, edit output, given)
+}
+
 // Returns nothing if both versions refuse the block for the same reason.
-fn checked_output(block: [u8], room: Size) -> List<u8> {
+fn checked_output(block: [u8], room: Size, dictionary: read Dictionary?) -> List<u8> {
   var output = List.filled(room, stale), expected = List<u8>(), size = 0
   var reason = "", plain_reason = ""
-  { size = squeeze.decompress(block, edit output) } catch e { reason = "{e}" }
-  { expected = plain.decompress(block, room) } catch e { plain_reason = "{e}" }
+  { size = decompress(block, edit output, dictionary) } catch e { reason = "{e}" }
+  { expected = plain.decompress(block, room, dictionary) } catch e { plain_reason = "{e}" }
   if reason != plain_reason or output[..size] != expected { panic("the decoders disagree") }
   expected
+}
+
+fn check_damaged(block: [u8], room: Size, dictionary: read Dictionary?, edit rng: random.Rng) {
+  for _ in 0..4 {
+    var damaged = copy block
+    for _ in 0..=rng.below(2) {
+      at = rng.below(min(damaged.size, 2 << rng.below(18)))
+      damaged[if rng.chance(0.3) { at } else { damaged.size - 1 - at }] ^= u8(1) << rng.below(8)
+    }
+
+    _ = checked_output(damaged, room, dictionary)
+  }
 }
 
 fn main() {
   var rng = random.new(1), checksum: u32 = 0
   for _ in 0..10_000 {
     input = any_input(edit rng)
-    block = checked_block(input)
+    block = checked_block(input, none, plain.Shared {})
     checksum = crc.crc32c(checksum, block)
-    for _ in 0..4 {
-      var damaged = copy block
-      for _ in 0..=rng.below(2) {
-        at = rng.below(min(damaged.size, 2 << rng.below(18)))
-        damaged[if rng.chance(0.3) { at } else { damaged.size - 1 - at }] ^= u8(1) << rng.below(8)
-      }
-
-      _ = checked_output(damaged, input.size + 100)
-    }
+    check_damaged(block, input.size + 100, none, edit rng)
   }
 
   // This is the checksum of the blocks that the package wrote before it was tuned.
   Console.print("the blocks' checksum is {checksum}")
   if checksum != 4_285_993_124 { panic("the blocks have changed") }
+
+  // The first part of each input is the dictionary, so the rest has something to copy.
+  var named = 0
+  for _ in 0..10_000 {
+    bytes = any_input(edit rng)
+    cut = rng.below(bytes.size + 1)
+    (dictionary, input) = (Dictionary(bytes[..cut]), bytes[cut..])
+    block = checked_block(input, dictionary, plain.Shared.new(bytes[..cut]))
+    named += Int(squeeze.dictionary_id(block) is not none)
+    check_damaged(block, input.size + 100, dictionary, edit rng)
+  }
+
+  Console.print("{named} blocks named their dictionary")
+  if named < 2500 { panic("too few blocks copied from a dictionary") }
 }

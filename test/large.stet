@@ -1,7 +1,7 @@
 // Sends single blocks of 256 MiB through a built program.
 
 import random
-import squeeze
+import squeeze { Dictionary }
 
 const size = 256 << 20
 
@@ -12,6 +12,20 @@ fn check_round_trip(name: Str, input: [u8], largest_block: Int) {
   Console.print("{name}: {input.size} bytes became {block.size}")
   if block.size > largest_block { panic("the block is too large") }
   if squeeze.decompress(block, edit output) != input.size or output != input {
+    panic("the block didn't decode to its input")
+  }
+}
+
+// The input's first bytes are the dictionary, so the block has to name it.
+fn check_with_dictionary(name: Str, input: [u8], largest_block: Int) {
+  dictionary = Dictionary(input[..1 << 16])
+  var block = List.filled(squeeze.max_compressed_size(input.size), u8(0))
+  var output = List.filled(input.size, u8(0xee))
+  block.truncate(squeeze.compress_with(input, edit block, dictionary))
+  Console.print("{name}, with a dictionary: {input.size} bytes became {block.size}")
+  if block.size > largest_block { panic("the block is too large") }
+  if squeeze.dictionary_id(block) != dictionary.id { panic("the block doesn't name it") }
+  if squeeze.decompress_with(block, edit output, dictionary) != input.size or output != input {
     panic("the block didn't decode to its input")
   }
 }
@@ -32,5 +46,11 @@ fn main() {
   var rng = random.new(1)
   check_round_trip("noise", rng.bytes(size), size + 5)
   check_round_trip("zeros", List.filled(size, u8(0)), 21)
-  check_round_trip("mixture", mixture(edit rng), size / 2)
+  mixed = mixture(edit rng)
+  check_round_trip("mixture", mixed, size / 2)
+  check_with_dictionary("mixture", mixed, size / 2)
+  check_with_dictionary("one copy", rng.bytes(1 << 16).repeat(size >> 16), 24)
+  if Dictionary(mixed).id != Dictionary(mixed.last_items(1 << 16)).id {
+    panic("more than the last 65,536 bytes of a dictionary counted")
+  }
 }

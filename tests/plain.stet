@@ -6,7 +6,7 @@ import leb128
 import squeeze { Damaged, Dictionary, DictionaryNeeded, OutputTooSmall }
 
 // A dictionary's bytes and id, and the last position in it that has each hash.
-pub type Shared { bytes: List<u8> = [], id: u32 = 0, table: List<Int> = [] }
+pub data Shared { bytes: List<u8> = [], id: u32 = 0, table: List<Int> = [] }
 
 pub fn Shared.new(bytes: [u8]) -> Shared {
   kept = bytes.last_items(65_536)
