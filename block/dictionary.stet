@@ -32,9 +32,19 @@ pub fn Dictionary.new(bytes: [u8]) -> Dictionary {
   Dictionary { bytes: kept, id: crc.crc32(0, kept), table }
 }
 
+pub spec fn bytes_of(dictionary: read Dictionary?) -> [u8] {
+  if dictionary is some(given) { given.bytes } else { [] }
+}
+
 // Returns a position in the dictionary that has the word's first four bytes, and that a copy at
 // `at` in the input can reach.
 pub inline fn probe(dictionary: Dictionary, word: u64, at: Size) -> Size? {
+  claim if result is some(from) {
+    from + word_size <= dictionary.bytes.size
+      and at + dictionary.bytes.size - from <= max_distance
+      and dictionary.bytes.load_le32(from) == u32.wrap(word)
+  }
+
   bytes = dictionary.bytes[..]
   if at >= max_distance { return none }
   from = Int(dictionary.table[slot_for<table_bits>(word)])

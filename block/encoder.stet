@@ -1,7 +1,7 @@
 // Finds an input's repeats, with one probe of a small hash table at each position that it visits.
 // Where that misses and there's a dictionary, the dictionary's own table is probed too.
 
-import ./dictionary as dictionaries { Dictionary }
+import ./dictionary as dictionaries { Dictionary, bytes_of }
 import ./format
 import ./hash { slot_for }
 import ./pace { Stride, misses_per_stride }
@@ -23,7 +23,7 @@ const cache_line = 64
 // Writes the input's literals and records at the start of `body`. Returns none if they don't fit.
 pub inline fn pack(input: [u8], edit body: [u8], dictionary: read Dictionary?) -> Body? {
   claim if result is some(done) { done.size() <= body.size }
-  claim if result is some(done) { done.gives(body, input) }
+  claim if result is some(done) { done.gives(bytes_of(dictionary), body, input) }
 
   if dictionary is some(given) {
     if input.size <= small_size {
@@ -43,7 +43,7 @@ pub inline fn pack(input: [u8], edit body: [u8], dictionary: read Dictionary?) -
 // This has its own copy of the code, so that an input with no dictionary pays nothing for it.
 simd fn pack_with_dictionary<bits>(input: [u8], edit body: [u8], dictionary: Dictionary) -> Body? {
   claim if result is some(done) { done.size() <= body.size }
-  claim if result is some(done) { done.gives(body, input) }
+  claim if result is some(done) { done.gives(dictionary.bytes, body, input) }
 
   pack_with_table<bits>(input, edit body, dictionary, is_near: false)
 }
@@ -53,14 +53,14 @@ simd fn pack_with_dictionary<bits>(input: [u8], edit body: [u8], dictionary: Dic
 simd fn pack_near<bits>(input: [u8], edit body: [u8]) -> Body? {
   require input.size <= max_distance
   claim if result is some(done) { done.size() <= body.size }
-  claim if result is some(done) { done.gives(body, input) }
+  claim if result is some(done) { done.gives([], body, input) }
 
   pack_with_table<bits>(input, edit body, none, is_near: true)
 }
 
 simd fn pack_far(input: [u8], edit body: [u8]) -> Body? {
   claim if result is some(done) { done.size() <= body.size }
-  claim if result is some(done) { done.gives(body, input) }
+  claim if result is some(done) { done.gives([], body, input) }
 
   pack_with_table<table_bits>(input, edit body, none, is_near: false)
 }
@@ -73,8 +73,9 @@ inline fn pack_with_table<bits>(
 ) -> Body? {
   require not is_near or input.size <= max_distance
   claim if result is some(done) { done.size() <= body.size }
-  claim if result is some(done) { done.gives(body, input) }
+  claim if result is some(done) { done.gives(bytes_of(dictionary), body, input) }
 
+  spec shared = bytes_of(dictionary)
   for line in 0..min(input.size, lookahead) by cache_line { input.prefetch(line) }
 
   // Each slot has the low 16 bits of a position that has been passed. At first that's position 0.
@@ -87,15 +88,16 @@ inline fn pack_with_table<bits>(
   while at < probes_end {
     invariant every low_bits in table { low_bits < at }
     invariant run_start <= min(at, input.size), gap.end <= body.size
-    invariant writer.has_written(body, gap, input, run_start)
+    invariant writer.has_written(shared, uses_dictionary, body, gap, input, run_start)
 
     // Misses aren't counted, since it's known where this stride's last one would be.
     var stride_end = min(at + stride * misses_per_stride, probes_end)
     while at < stride_end {
       invariant every low_bits in table { low_bits < at }
       invariant run_start <= min(at, input.size), gap.end <= body.size, stride_end <= probes_end
-      invariant writer.has_written(body, gap, input, run_start)
+      invariant writer.has_written(shared, uses_dictionary, body, gap, input, run_start)
 
+      spec has_used = uses_dictionary
       word = input.load_le64(at)
       low_bits = replace(edit table[slot_for<bits>(word)], u16.wrap(at))
       from: Size = if is_near { low_bits } else { latest_with(low_bits, at) }
@@ -118,6 +120,17 @@ inline fn pack_with_table<bits>(
         table[slot_for<bits>(input.load_le64(end - 2))] = u16.wrap(end - 2)
       }
 
+      proof format.one_more_written(
+        shared,
+        has_used,
+        body[..gap.start],
+        body[gap.end..],
+        input,
+        run_start,
+        repeat.start,
+        end,
+        repeat.distance,
+      )
       gap = try writer.add(input, run_start, repeat, edit body, gap)
       input.prefetch(end + lookahead)
       (run_start, at, stride) = (end, end, 1)
@@ -127,7 +140,14 @@ inline fn pack_with_table<bits>(
     stride = pace.next(stride)
   }
 
-  proof format.last_literals([], body[..gap.start], body[gap.end..], input, run_start)
+  proof format.last_literals(
+    shared,
+    uses_dictionary,
+    body[..gap.start],
+    body[gap.end..],
+    input,
+    run_start,
+  )
   writer.finish(input[run_start..], edit body, gap, uses_dictionary)
 }
 

@@ -170,6 +170,48 @@ pub spec fn gives_prefix(
     and done == Progress { used: literals.size, output: input[..end] }
 }
 
+// Whether these records are refused without a dictionary, for reaching into it.
+pub spec fn needs_dictionary(literals: [u8], records: [u8], original_size: Int) -> Bool {
+  opaque
+  after_records([], literals, records, original_size) fails :copy_before_start
+}
+
+// Whether they give that prefix with the dictionary, and need it just if they're said to use it.
+pub spec fn is_written(
+  dictionary: [u8],
+  uses_dictionary: Bool,
+  literals: [u8],
+  records: [u8],
+  input: [u8],
+  end: Int,
+) -> Bool {
+  gives_prefix(dictionary, literals, records, input, end)
+    and if uses_dictionary {
+      needs_dictionary(literals, records, input.size)
+    } else {
+      gives_prefix([], literals, records, input, end)
+    }
+}
+
+// The same, for a finished body and the whole input.
+pub spec fn gives_all(
+  dictionary: [u8],
+  uses_dictionary: Bool,
+  literals: [u8],
+  records: [u8],
+  input: [u8],
+) -> Bool {
+  unpacked(
+    if uses_dictionary { dictionary } else { [] },
+    literals,
+    records,
+    input.size,
+  ) returns original
+    and original == input
+    and (not uses_dictionary
+      or unpacked([], literals, records, input.size) fails :copy_before_start)
+}
+
 // Whether each byte from `start` to `end` is the same as the one that's `distance` before it.
 pub spec fn is_copy(bytes: [u8], start: Int, end: Int, distance: Int) -> Bool {
   1 <= distance <= start <= end <= bytes.size

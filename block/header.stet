@@ -92,7 +92,7 @@ pub fn write_packed(edit output: [u8], original_size: Size, body: Body) {
   require original_size < 1 << (8 * max_width), output.size >= packed_size(original_size)
   require body.size() < original_size
   spec start = packed_size(original_size)
-  claim output[start..] == (old output)[start..]
+  claim output[start..] == (old output)[start..], 0x80 <= output[0] < 0xc0
   claim if start + body.size() <= output.size {
     format.layout(output) == format.Layout {
       original_size,
@@ -114,6 +114,21 @@ pub fn write_packed(edit output: [u8], original_size: Size, body: Body) {
 // whether it has to, so the body is moved up to make room for the id.
 pub fn add_id(edit output: [u8], body_start: Size, body_size: Size, id: u32) {
   require 1 <= body_start, body_start + id_size + body_size <= output.size
+  spec end = body_start + body_size
+  claim output[body_start + 4..end + 4] == (old output)[body_start..end]
+  claim output[end + 4..] == (old output)[end + 4..]
+  claim if 0x80 <= (old output)[0] < 0xc0
+      and format.layout(old output) returns parts
+      and parts.literals_start == body_start
+      and parts.block_size == end {
+    format.layout(output) == format.Layout {
+      original_size: parts.original_size,
+      literals_start: body_start + 4,
+      records_start: parts.records_start + 4,
+      block_size: end + 4,
+      dictionary_id: id,
+    }
+  }
 
   output.copy_items(body_start, body_start + id_size, body_size)
   output.store_le32(body_start, id)

@@ -19,25 +19,41 @@ pub data Body { literals_size: Size, record_count: Size, uses_dictionary: Bool }
 
 pub fn Body.size(self) -> Int { @literals_size + record.size * @record_count }
 
-// Whether what's on the two sides of the gap decodes to the input's first `end` bytes.
-pub spec fn has_written(body: [u8], gap: Gap, input: [u8], end: Int) -> Bool {
-  gap.end <= body.size and format.gives_prefix([], body[..gap.start], body[gap.end..], input, end)
+// Whether what's on the two sides of the gap decodes to the input's first `end` bytes. If it uses
+// the dictionary, it's refused without it, and otherwise it decodes without it too.
+pub spec fn has_written(
+  dictionary: [u8],
+  uses_dictionary: Bool,
+  body: [u8],
+  gap: Gap,
+  input: [u8],
+  end: Int,
+) -> Bool {
+  gap.end <= body.size
+    and format.is_written(
+      dictionary,
+      uses_dictionary,
+      body[..gap.start],
+      body[gap.end..],
+      input,
+      end,
+    )
 }
 
-// Whether the finished body at the start of these bytes decodes to the input.
-pub spec fn Body.gives(self, body: [u8], input: [u8]) -> Bool {
+// Whether the finished body at the start of these bytes decodes to the input, in the same way.
+pub spec fn Body.gives(self, dictionary: [u8], body: [u8], input: [u8]) -> Bool {
   @size() <= body.size
-    and format.unpacked(
-      [],
+    and format.gives_all(
+      dictionary,
+      @uses_dictionary,
       body[..@literals_size],
       body[@literals_size..@size()],
-      input.size,
-    ) returns original
-    and original == input
+      input,
+    )
 }
 
 // Whether one record and its literals have gone into the gap, and nothing outside it has changed.
-spec fn is_added(
+pub spec fn is_added(
   before: [u8],
   gap: Gap,
   body: [u8],
@@ -58,8 +74,6 @@ spec fn is_added(
 // that's left, or none if they don't fit.
 pub inline fn add(input: [u8], run_start: Size, repeat: Repeat, edit body: [u8], gap: Gap) -> Gap? {
   require run_start <= repeat.start, repeat.end <= input.size, gap.end <= body.size
-  proved require has_written(body, gap, input, run_start)
-  proved require format.is_copy(input, repeat.start, repeat.end, repeat.distance)
   claim if result is some(left) { left.end <= body.size }
   claim if result is some(left) {
     is_added(
@@ -73,18 +87,6 @@ pub inline fn add(input: [u8], run_start: Size, repeat: Repeat, edit body: [u8],
     )
   }
 
-  claim if result is some(left) { has_written(body, left, input, repeat.end) }
-
-  proof format.one_more_record(
-    [],
-    body[..gap.start],
-    body[gap.end..],
-    input,
-    run_start,
-    repeat.start,
-    repeat.end,
-    repeat.distance,
-  )
   run = repeat.start - run_start
   copy_length = repeat.end - repeat.start - min_copy_size
 
@@ -142,7 +144,10 @@ fn add_exactly(
 // if they don't fit.
 pub fn finish(tail: [u8], edit body: [u8], gap: Gap, uses_dictionary: Bool) -> Body? {
   require gap.end <= body.size
-  claim if result is some(done) { done.size() <= body.size }
+  claim if result is some(done) {
+    done.size() <= body.size and done.uses_dictionary == uses_dictionary
+  }
+
   claim if result is some(done) { body[..done.literals_size] == (old body)[..gap.start] + tail }
   claim if result is some(done) and (body.size - gap.end) % record.size == 0 {
     body[done.literals_size..done.size()] == (old body)[gap.end..]

@@ -31,7 +31,7 @@ pub proof fn first_refusal_counts(
 }
 
 // A run and a true repeat, written as the format says, carry the output on to the repeat's end.
-pub proof fn one_more_record(
+proof fn one_more_record(
   dictionary: [u8],
   literals: [u8],
   records: [u8],
@@ -65,16 +65,75 @@ pub proof fn one_more_record(
   }) == Progress { used: all.size, output: input[..end] }
 }
 
-// The rest of the input can follow as literals.
-pub proof fn last_literals(dictionary: [u8], literals: [u8], records: [u8], input: [u8], end: Int) {
-  require 0 <= end <= input.size, gives_prefix(dictionary, literals, records, input, end)
-  claim records.size % 3 == 0,
-    unpacked(dictionary, literals + input[end..], records, input.size) == input
+// The first copy that reaches into the dictionary makes the records need it, and no later record
+// undoes that.
+pub proof fn one_more_written(
+  dictionary: [u8],
+  has_used: Bool,
+  literals: [u8],
+  records: [u8],
+  input: [u8],
+  run_start: Int,
+  start: Int,
+  end: Int,
+  distance: Int,
+) {
+  require is_written(dictionary, has_used, literals, records, input, run_start)
+  require is_copy_with(dictionary, input, start, end, distance)
+  require 0 <= run_start <= start, start + 4 <= end, distance <= 65_536, input.size <= 1 << 56
 
-  more_literals(dictionary, literals, input[end..], records, input.size)
+  spec run = start - run_start
+  spec more = varint_of(run) + input[run_start..start] + varint_of(end - start - 4)
+  spec all_records = record_of(run, end - start, distance) + records
+  claim is_written(
+    dictionary,
+    has_used or distance > start,
+    literals + more,
+    all_records,
+    input,
+    end,
+  )
+
+  one_more_record(dictionary, literals, records, input, run_start, start, end, distance)
+  more_literals([], literals, more, records, input.size)
+  prove all_records[3..] == records
+  if not has_used {
+    if distance <= start {
+      one_more_record([], literals, records, input, run_start, start, end, distance)
+    } else {
+      all = literals + more
+      used = literals.size + varint_of(run).size + run
+      length_reads_back(all, literals.size, run)
+      length_reads_back(all, used, end - start - 4)
+      prove after_run(all, min(run, 15), input.size, Progress {
+        used: literals.size,
+        output: input[..run_start],
+      }) == Progress { used, output: input[..start] }
+
+      prove needs_dictionary(all, all_records, input.size)
+    }
+  }
 }
 
-// Records that were accepted don't look at literals that are added later.
+// The rest of the input can follow as literals.
+pub proof fn last_literals(
+  dictionary: [u8],
+  has_used: Bool,
+  literals: [u8],
+  records: [u8],
+  input: [u8],
+  end: Int,
+) {
+  require 0 <= end <= input.size, is_written(dictionary, has_used, literals, records, input, end)
+  claim records.size % 3 == 0,
+    gives_all(dictionary, has_used, literals + input[end..], records, input)
+
+  more_literals(dictionary, literals, input[end..], records, input.size)
+  more_literals([], literals, input[end..], records, input.size)
+}
+
+// Records that were accepted, or that reached too far back, don't look at literals that are added
+// later.
 proof fn more_literals(
   dictionary: [u8],
   literals: [u8],
@@ -87,9 +146,16 @@ proof fn more_literals(
     after_records(dictionary, literals + more, records, original_size) == done
   }
 
+  claim if after_records(dictionary, literals, records, original_size) fails :copy_before_start {
+    after_records(dictionary, literals + more, records, original_size) fails :copy_before_start
+  }
+
+  if records.size >= 3 {
+    more_literals(dictionary, literals, more, records[3..], original_size)
+  }
+
   if records.size >= 3
       and after_records(dictionary, literals, records[3..], original_size) returns before {
-    more_literals(dictionary, literals, more, records[3..], original_size)
     length_ignores_more(literals, more, before.used, Int(records[0]) % 16)
     if after_run(literals, Int(records[0]) % 16, original_size, before) returns between {
       length_ignores_more(literals, more, between.used, Int(records[0]) / 16)
