@@ -4,7 +4,7 @@
 must not panic
 
 import ./block/format
-import ./squeeze { Sizes }
+import ./squeeze { Damaged, Dictionary, DictionaryNeeded, OutputTooSmall, Sizes }
 
 // Decompressing undoes compressing.
 pub fn comes_back(input: [u8], edit store: [u8], edit output: [u8]) -> Bool {
@@ -14,6 +14,67 @@ pub fn comes_back(input: [u8], edit store: [u8], edit output: [u8]) -> Bool {
   block_size = squeeze.compress(input, edit store)
   size = squeeze.decompress(store[..block_size], edit output)
   output[..size] == input
+}
+
+// It does with a dictionary too.
+pub fn comes_back_with(
+  dictionary: Dictionary,
+  input: [u8],
+  edit store: [u8],
+  edit output: [u8],
+) -> Bool {
+  require store.size >= input.size + 8, output.size >= input.size
+  claim succeeds and result
+
+  block_size = squeeze.compress_with(input, edit store, dictionary)
+  size = squeeze.decompress_with(store[..block_size], edit output, dictionary)
+  output[..size] == input
+}
+
+// A receiver whose dictionary has another id never gets the wrong bytes. Either it gets the right
+// ones, or it's told the id that it needs and its buffer is left alone.
+pub fn is_never_misread(
+  sent_with: Dictionary,
+  read_with: Dictionary,
+  input: [u8],
+  edit store: [u8],
+  edit output: [u8],
+) -> Bool {
+  require store.size >= input.size + 8, output.size >= input.size, sent_with.id != read_with.id
+  claim if succeeds { result }
+  claim if fails { output == old output }
+  claim succeeds or (fails DictionaryNeeded { id } and id == sent_with.id)
+
+  block_size = squeeze.compress_with(input, edit store, sent_with)
+  size = squeeze.decompress_with(store[..block_size], edit output, read_with)
+  output[..size] == input
+}
+
+type Answer = size(Size) | damaged(Damaged) | too_small(Int) | needs(u32)
+
+fn answer_of(call: fn() -> Size fails Damaged | DictionaryNeeded | OutputTooSmall) -> Answer {
+  Answer.size(call()) catch e {
+    match e {
+      Damaged(reason) => :damaged(reason)
+      DictionaryNeeded(missing) => :needs(missing.id)
+      OutputTooSmall(short) => :too_small(short.needed)
+    }
+  }
+}
+
+// A block that names no dictionary gives the same bytes or the same failure, with any or with none.
+pub fn ignores_dictionary(
+  block: [u8],
+  dictionary: Dictionary,
+  edit one: [u8],
+  edit other: [u8],
+) -> Bool {
+  require one.size == other.size
+  claim if not (squeeze.dictionary_id(block) returns id and id is not none) { result }
+
+  without = answer_of(() => squeeze.decompress(block, edit one))
+  given = answer_of(() => squeeze.decompress_with(block, edit other, dictionary))
+  without == given and if given is :size(size) { one[..size] == other[..size] } else { true }
 }
 
 // Two blocks that are stored end to end can be told apart by `sizes`, and both come back.
@@ -36,10 +97,10 @@ pub fn come_back_in_turn(first: [u8], second: [u8], edit store: [u8], edit outpu
     and output[first.size..][..second.size] == second
 }
 
-// A block has the same sizes whatever comes after it.
+// A block has the same sizes, and names the same dictionary, whatever comes after it.
 pub proof fn sizes_ignore_what_follows(bytes: [u8], other: [u8]) {
   claim if squeeze.sizes(bytes) returns given and other.starts_with(bytes[..given.block]) {
-    squeeze.sizes(other) == given
+    squeeze.sizes(other) == given and squeeze.dictionary_id(other) == squeeze.dictionary_id(bytes)
   }
 }
 

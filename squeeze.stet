@@ -180,7 +180,9 @@ pub fn decompress(block: [u8], edit output: [u8]) -> Size
     (fails DictionaryNeeded { .. }) == (dictionary_id(block) is not none)
   }
 
-  claim if fails DictionaryNeeded { id } { dictionary_id(block) == id and output == old output }
+  claim if fails DictionaryNeeded { id } {
+    sizes(block).block == block.size and dictionary_id(block) == id and output == old output
+  }
 
   // A buffer is only too small if the header says so, and then nothing is written to it.
   claim if sizes(block) returns given
@@ -235,7 +237,9 @@ pub fn decompress_with(block: [u8], edit output: [u8], dictionary: Dictionary) -
     (fails DictionaryNeeded { .. }) == not suits(block, dictionary)
   }
 
-  claim if fails DictionaryNeeded { id } { dictionary_id(block) == id and output == old output }
+  claim if fails DictionaryNeeded { id } {
+    sizes(block).block == block.size and dictionary_id(block) == id and output == old output
+  }
 
   // A buffer is only too small if the header says so, and then nothing is written to it.
   claim if sizes(block) returns given and given.block == block.size and suits(block, dictionary) {

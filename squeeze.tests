@@ -58,6 +58,26 @@ test "the rules in proved.stet can be run" (pattern: List<u8>, second: List<u8>)
   expect proved.ignores_old_contents(compressed(first), edit output, edit other)
 }
 
+test "the rules about dictionaries in proved.stet can be run" (input: List<u8>) {
+  (sent_with, other) = (Dictionary(input), Dictionary(input + [0]))
+  var store = noise(input.size + 8), output = noise(input.size), spare = noise(input.size, seed: 2)
+  expect proved.comes_back_with(sent_with, input, edit store, edit output)
+  expect proved.ignores_dictionary(compressed(input), sent_with, edit output, edit spare)
+  if sent_with.id == other.id { return }
+
+  if dictionary_id(compressed(input, sent_with)) is some(needed) {
+    expect proved.is_never_misread(
+      sent_with,
+      other,
+      input,
+      edit store,
+      edit output,
+    ) fails DictionaryNeeded { id: needed }
+  } else {
+    expect proved.is_never_misread(sent_with, other, input, edit store, edit output)
+  }
+}
+
 test "a tiny block that says it's enormous is refused, however much it would give" {
   size = (1 << 56) - 1
   bomb = packed_block(size, [Step { run: ['a'], size: size - 1, distance: 1 }], "", width: 7)

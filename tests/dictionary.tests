@@ -1,6 +1,7 @@
 // Prepares dictionaries, and checks what a block says about the one that it needs.
 
 import squeeze { Damaged, Dictionary, DictionaryNeeded, OutputTooSmall, Sizes }
+import tasks
 import ./helpers { compressed, decompressed, noise }
 import ./model { Step, packed_block }
 import /bench/samples
@@ -102,4 +103,34 @@ test "an id of 0 isn't the same as none" {
   expect squeeze.dictionary_id(block) == 0
   expect decompressed(block, 5) fails DictionaryNeeded { id: 0 }
   expect decompressed(block, 5, Dictionary("")) == "xxxxx".bytes
+}
+
+test "blocks that were made with different dictionaries can be stored end to end" {
+  dictionaries = [Dictionary(samples.early_shipments()), Dictionary(noise(500))]
+  messages = [samples.shipment(1000).bytes.list(), noise(500)[100..200].list(), noise(9, seed: 2)]
+  var stored = List<u8>()
+  for i, message in messages { stored.extend(compressed(message, dictionaries[i % 2])) }
+
+  var rest = stored[..]
+  for i, message in messages {
+    (given, id) = (squeeze.sizes(rest), squeeze.dictionary_id(rest))
+    expect id == if i < 2 { some(dictionaries[i].id) } else { none }
+    dictionary = dictionaries.first_where(candidate => candidate.id == id)
+    expect decompressed(rest[..given.block], given.original, dictionary) == message
+    rest = rest[given.block..]
+  }
+
+  expect rest.is_empty()
+}
+
+test "several tasks can use one dictionary at the same time" {
+  dictionary = Dictionary(samples.early_shipments())
+  messages = List.filled_by(40, i => samples.shipment(1000 + i))
+  blocks = tasks.map(messages, message => {
+    block = compressed(message, dictionary)
+    expect decompressed(block, message.size, dictionary) == message.bytes
+    block
+  })
+
+  expect blocks == messages.map(message => compressed(message, dictionary))
 }
