@@ -123,22 +123,9 @@ inline fn write_block(input: [u8], edit output: [u8], dictionary: read Dictionar
     size = body_start + body.size()
     if not body.uses_dictionary { return size }
     if dictionary is some(given) and size + header.id_size < input.size {
-      spec unnamed = output[..size]
-      spec middle = body_start + body.literals_size
-      prove format.gives_all(
-        given.bytes,
-        true,
-        unnamed[body_start..middle],
-        unnamed[middle..],
-        input,
-      )
+      spec unnamed = output
       header.add_id(edit output, body_start, body.size(), given.id)
-      spec named = output[..size + 4]
-      prove named[body_start + 4..middle + 4] == unnamed[body_start..middle]
-      prove named[middle + 4..] == unnamed[middle..]
-      prove format.layout(named) == format.layout(output)
-      prove format.decoded(named, given.bytes) == input
-      prove format.decoded(named, []) fails :copy_before_start
+      proof format.naming_decodes(given.bytes, unnamed, output, input)
       return size + header.id_size
     }
   }

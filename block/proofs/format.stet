@@ -132,6 +132,36 @@ pub proof fn last_literals(
   more_literals([], literals, input[end..], records, input.size)
 }
 
+// A body that uses a dictionary decodes with it, once it's been moved behind a header that names
+// it.
+pub proof fn naming_decodes(dictionary: [u8], unnamed: [u8], named: [u8], input: [u8]) {
+  require layout(unnamed) succeeds, layout(named) succeeds
+
+  spec before = layout(unnamed)
+  spec after = layout(named)
+
+  require before.original_size == after.original_size == input.size, after.dictionary_id is not none
+  require after.records_start - after.literals_start == before.records_start - before.literals_start
+  require named[after.literals_start..after.block_size]
+    == unnamed[before.literals_start..before.block_size]
+  require gives_all(
+    dictionary,
+    true,
+    unnamed[before.literals_start..before.records_start],
+    unnamed[before.records_start..before.block_size],
+    input,
+  )
+
+  claim decoded(named[..after.block_size], dictionary) == input
+  claim decoded(named[..after.block_size], []) fails :copy_before_start
+
+  block = named[..after.block_size]
+  prove layout(block) == after
+  prove block[after.literals_start..after.records_start]
+    == unnamed[before.literals_start..before.records_start]
+  prove block[after.records_start..] == unnamed[before.records_start..before.block_size]
+}
+
 // Records that were accepted, or that reached too far back, don't look at literals that are added
 // later.
 proof fn more_literals(
