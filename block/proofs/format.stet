@@ -54,6 +54,8 @@ proof fn one_more_record(
   used = literals.size + varint_of(run).size + run
   more_literals(dictionary, literals, more, records, input.size)
   copy_gives(dictionary, input, start, end, distance)
+
+  // The run carries the output to the repeat's start, and the copy carries it to its end.
   prove after_run(all, min(run, 15), input.size, Progress {
     used: literals.size,
     output: input[..run_start],
@@ -103,13 +105,7 @@ pub proof fn one_more_written(
     } else {
       all = literals + more
       used = literals.size + varint_of(run).size + run
-      length_reads_back(all, literals.size, run)
       length_reads_back(all, used, end - start - 4)
-      prove after_run(all, min(run, 15), input.size, Progress {
-        used: literals.size,
-        output: input[..run_start],
-      }) == Progress { used, output: input[..start] }
-
       prove needs_dictionary(all, all_records, input.size)
     }
   }
@@ -157,9 +153,6 @@ pub proof fn naming_decodes(dictionary: [u8], unnamed: [u8], named: [u8], input:
 
   block = named[..after.block_size]
   prove layout(block) == after
-  prove block[after.literals_start..after.records_start]
-    == unnamed[before.literals_start..before.records_start]
-  prove block[after.records_start..] == unnamed[before.records_start..before.block_size]
 }
 
 // Records that were accepted, or that reached too far back, don't look at literals that are added
