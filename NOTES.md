@@ -23,5 +23,6 @@ None.
 - The stride starts at 1 byte and grows by 1 after every 64 misses. Past 64 bytes it drops to 32 and grows again, and any repeat sets it back to 1.
 - Once the stride has grown, a repeat that's closer than the stride is only found by chance. After long noise, a stretch of 1 KB that comes just twice is usually missed too, and one of 4 KB is usually found.
 - A repeat of under 6 bytes is seldom found, and none is looked for in the last 7 bytes of an input or a dictionary.
+- The dictionary is only tried where the input's own repeats give nothing, and a block isn't tried again without it. So a block that copies little from it can be larger than it would be with none, or be stored plain.
 - A block's header is checked first, then the dictionary, then my buffer's size, and then its records in order. So a block with a damaged record is reported as `OutputTooSmall` if it wouldn't fit either.
 - The decoder accepts a header or a varint that is wider than it needs to be, a packed block that saves nothing, and a block that names a dictionary and never copies from it.

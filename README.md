@@ -1,5 +1,5 @@
 # squeeze
-A byte-aligned block compressor that's built for decoding speed. It replaces repeated stretches with a distance and a length, finds them with one probe of a small hash table, and hurries past data that won't shrink. Both directions work in your buffers, and allocate nothing. `compress` takes about 17 KB of stack.
+A byte-aligned block compressor that's built for decoding speed. It replaces repeated stretches with a distance and a length, finds them with one probe of a small hash table, and hurries past data that won't shrink. Both directions work in your buffers, and allocate nothing for a block. Compressing takes about 17 KB of stack. Small messages can share a [dictionary](#dictionaries).
 
 Add it to your program with `stet add PATH/TO/squeeze local/squeeze`, and then:
 
@@ -24,14 +24,53 @@ fn main() {
 | `compress(input, edit output)` | Writes one block, and returns its size. `output` has to hold the worst case, and all of that may be used as scratch space. A block that wouldn't shrink is stored plain. |
 | `decompress(block, edit output)` | Writes the original bytes, and returns their size. It takes exactly one block. If that's damaged, part of `output` may have been written. |
 | `sizes(bytes)` | Returns the `block` and `original` sizes of the block that the bytes start with, so that blocks can be stored end to end. |
+| `Dictionary(bytes)` | Prepares a dictionary from the last 65,536 of these bytes. You can read those `bytes`, and its `id`, which is gzip's CRC-32 of them. |
+| `compress_with(input, edit output, dictionary)` | Is like `compress`, and may copy from the dictionary. The block carries the dictionary's id only if it does. |
+| `decompress_with(block, edit output, dictionary)` | Is like `decompress`, for a block that names this dictionary or none. |
+| `dictionary_id(bytes)` | Returns the id that the block at the start of the bytes names, or none. It needs no dictionary. |
 
-A call fails with `OutputTooSmall { needed }`, or with a `Damaged` that says what's wrong. A block can be any size, and a copy reaches up to 64 KiB back. The format is this package's own, and is in [FORMAT.md](FORMAT.md).
+A call fails with `OutputTooSmall { needed }`, with `DictionaryNeeded { id }`, or with a `Damaged` that says what's wrong. A block can be any size, and a copy reaches up to 64 KiB back. The format is this package's own, and is in [FORMAT.md](FORMAT.md).
 
 - **There's no checksum,** so a flipped bit usually decodes to the wrong bytes, with no failure.
 - **A few hostile bytes can give any original size.** Choose your buffer's size yourself, or check `original` or `needed` before you allocate that much. `OutputTooSmall` doesn't mean that the block is sound.
 - **Repeats that follow noise can be missed,** so give unlike data its own blocks. NOTES.md says which ones.
 
 [demo/main.stet](demo/main.stet) stores a log in many blocks, with one buffer. Build it with `stet build demo/main.stet -o tmp/demo`, and run `tmp/demo`.
+
+## Dictionaries
+A small message seldom repeats itself, but it does repeat other messages. Give the sender and the receiver the same typical bytes, and a block can copy from them.
+
+```stet
+import local/squeeze
+
+fn main() {
+  // Each side prepares this once, and uses it for every block.
+  dictionary = squeeze.Dictionary(`{"id":7,"event":"order_shipped","carrier":"parcel-express"}`)
+  message = `{"id":1042,"event":"order_shipped","carrier":"parcel-express"}`
+
+  var block = List.filled(squeeze.max_compressed_size(message.size), u8(0))
+  block_size = squeeze.compress_with(message, edit block, dictionary)
+
+  var output = [u8(0); 4096]  // The most that this program accepts.
+  size = squeeze.decompress_with(block[..block_size], edit output, dictionary)
+  Console.print("{block_size} bytes became {size} again: {output[..size] == message.bytes}")
+}
+```
+
+Preparing one allocates 128 KiB, and a copy of its bytes. Using it never changes it, so tasks can share one.
+
+**What to put in one**
+- Use real messages of each kind that you send, end to end and exactly as they're written, with the same order of fields and the same spacing. A few KB is usually most of the gain.
+- Long stretches that many messages share count most. One of under 6 bytes is seldom found, and unique values, such as times and trace ids, are no help.
+- Put the most common text last. Where several places start with the same six bytes, only the last is tried. And a copy reaches 65,536 bytes back, so the start of a full dictionary goes out of reach as a message goes on.
+- Measure on other messages than the ones that it was made from.
+
+**What to watch for**
+- **Two dictionaries with the same id can't be told apart.** A block that's given the wrong one of them usually decodes to the wrong bytes, with no failure. That's rare by chance and easy to do on purpose, so check that a new dictionary's id differs from those in use.
+- **Keep a dictionary for as long as you keep its blocks.** To change to a new one, give it to the receivers first, and have them choose by `dictionary_id`. With none or another, a block fails with `DictionaryNeeded { id }`, and nothing is written.
+- **Put no secrets in one.** Whoever can send you a block can make it decode to any part of the dictionary.
+- **The id takes 4 bytes,** so a block that copies little from the dictionary can be larger than it would be without it.
+- A version of this package from before dictionaries refuses a block that names one, as `bad_header`.
 
 ## Speed
 These are for 8 MB of each kind of data in blocks of 64 KiB. They're the best of five runs on one core of a shared Xeon, where a run can take twice as long when it's busy. The figures in brackets are from `lz4 -b1 -B65536`, version 1.9.4.
@@ -48,18 +87,35 @@ To time your own files, build `stet build bench/main.stet -o tmp/bench`, and run
 
 [bench/load.stet](bench/load.stet) times a mixed load of 1 GiB, in blocks from 100 bytes to 4 MiB. There it takes about 1.7 s to compress every block, and 0.85 s to decompress each four times. Build it the same way, and give it three files of at least 4 MiB: English text, source code and executable code.
 
-## What's proved
-These hold of the tuned code, for every input and block, and whatever the buffers held before. The claims are in [squeeze.stet](squeeze.stet), and those about several calls are in [proved.stet](proved.stet).
+### Small messages
+These are for 1,000 JSON messages, one to a block, and are also the best of five runs. The shipments have about 128 bytes each, and differ only in two numbers. The log lines have about 180, with a random trace id and several other fields that vary. Each dictionary is made from earlier messages.
 
-- **Every block decodes to its original bytes,** including copies that overlap themselves. `compress` succeeds whenever `output` holds the worst case, and `decompress` accepts its block whenever `output` holds the original.
-- **`decompress` does what the format says, on any bytes.** It accepts every sound block that fits, and gives exactly the format's bytes. It refuses every other, and a `Damaged` is the first fault that the format meets.
-- **A copy that reaches before the start or past the end is refused.** The end is the block's original size, even if `output` has more room.
+| Messages | Dictionary, bytes | Ratio | Compressing, MB/s | Decompressing, MB/s |
+|-|-|-|-|-|
+| Shipments | None | 0.98 | 1,170 | 11,400 |
+| Shipments | 12,373 | 5.94 | 2,120 | 3,900 |
+| Log lines | None | 0.99 | 1,310 | 13,500 |
+| Log lines | 1,024 | 2.57 | 570 | 2,000 |
+| Log lines | 8,192 | 3.05 | 630 | 1,900 |
+| Log lines | 65,536 | 3.17 | 600 | 1,900 |
+
+With no dictionary the blocks are plain, so decompressing is just a copy. [bench/messages.stet](bench/messages.stet) prints this table. Large blocks gain little from a dictionary, and JSON logs in blocks of 64 KiB take about half as long again to compress with one.
+
+## What's proved
+These hold of the tuned code, for every input, block and dictionary, and whatever the buffers held before. What they say of `compress` and `decompress` holds of `compress_with` and `decompress_with` too. The claims are in [squeeze.stet](squeeze.stet), and those about several calls are in [proved.stet](proved.stet).
+
+- **Every block decodes to its original bytes,** including copies that overlap themselves. `compress` succeeds whenever `output` holds the worst case, and `decompress` accepts its block whenever `output` holds the original. A block from `compress_with` is accepted by `decompress_with`, with the same dictionary.
+- **`decompress` does what the format says, on any bytes.** It accepts every sound block that fits and needs no other dictionary, and gives exactly the format's bytes, which come only from the block and the dictionary that it names. It refuses every other, and a `Damaged` is the first fault that the format meets.
+- **A copy that reaches before the start or past the end is refused.** The start is the first byte of the dictionary that the block names, or else of the output. The end is the block's original size, even if `output` has more room.
+- **A block that names a dictionary is never decoded without one of that id.** If its header is sound and nothing follows it, it fails with that id whatever your buffer's size, and nothing is written.
+- **`compress_with` names its dictionary exactly when the block copies from it,** and `compress` never names one. A block that names none gives the same bytes, or the same failure, with any dictionary or with none.
+- **A dictionary keeps the last 65,536 of your bytes,** and its id is their CRC-32, as Stet's standard library defines it.
 - **What `output` held before never shows in the bytes that `decompress` gives,** and has no effect on whether a block is refused.
 - **A block is at most 8 bytes larger than its input.** If it isn't smaller, it's marked as plain and ends with the input itself.
 - **The rest of your buffer is left alone.** Neither direction writes to a buffer that's too small, and `needed` is the worst case, or the original size that the block gives. `compress` changes nothing past the worst case. `decompress` changes nothing past the original size that the block gives, even if it's damaged, and nothing at all if `sizes` refuses it.
-- **Blocks can be stored end to end.** Whatever follows a block, `sizes` gives the size that `compress` returned for it, and the size that `decompress` returns.
-- **No input or block can make a call panic,** loop forever, or read or write outside the buffers that it's given.
-- **`compress`, `decompress` and `sizes` never allocate.** The compiler checks that for native builds of this package.
+- **Blocks can be stored end to end.** Whatever follows a block, `sizes` gives the size that `compress` returned for it, and the size that `decompress` returns, and `dictionary_id` gives the id that it names.
+- **No input, block or dictionary can make a call panic,** loop forever, or read or write outside the buffers that it's given.
+- **`compress`, `decompress`, `sizes` and `dictionary_id` never allocate.** The compiler checks that for native builds of this package.
 
 ### Where the proofs stop
 - "The format" is [block/format.stet](block/format.stet), which restates FORMAT.md for the prover. That the two agree is only tested. The round trip, and the rules about your buffers, don't depend on that.
@@ -69,6 +125,7 @@ These hold of the tuned code, for every input and block, and whatever the buffer
 
 ## What's only tested
 - **The format is the one in FORMAT.md.** The decoder is compared with a slow one that's written from that page, on sound and damaged blocks, and on blocks that were worked by hand.
-- **The same input always gives the same block,** whatever `output` held before. [tests/plain.stet](tests/plain.stet) compresses a byte at a time, and the package has to write the same blocks. A script compares 10,000 of them, and pins their checksum.
-- **Data with repeats shrinks,** and a block is packed whenever the repeats that were found save a byte. The stride grows over noise, and text or a pattern that keeps repeating is still found after it.
-- **The built program works at a large size.** A script sends blocks of 256 MiB through it.
+- **The same input and dictionary always give the same block,** whatever `output` held before, and an empty dictionary gives the same blocks as none. That's for one version: a later one may write other blocks, and will still decode these. [tests/plain.stet](tests/plain.stet) compresses a byte at a time, and the package has to write the same blocks. A script compares 10,000 of them and pins their checksum, and compares 10,000 more with dictionaries.
+- **Data with repeats shrinks,** and a block is packed whenever the repeats that were found save a byte, counting any id. The stride grows over noise, and text or a pattern that keeps repeating is still found after it.
+- **A block's work doesn't grow with the dictionary's size.** A script checks that a message takes at most five times as long with 65,536 bytes as with one message's worth. In practice it's the same.
+- **The built program works at a large size.** A script sends blocks of 256 MiB through it, with a dictionary and without.

@@ -1,5 +1,5 @@
 // A byte-aligned block compressor that's built for decoding speed. Both directions work in the
-// caller's buffers, and never allocate.
+// caller's buffers, and never allocate. Small blocks can share a dictionary.
 
 pub module
 
@@ -195,8 +195,7 @@ pub fn decompress(block: [u8], edit output: [u8]) -> Size
   read_block(block, edit output, none)
 }
 
-// Does the same, for a block that may name this dictionary. One that names none can't reach into
-// it.
+// Does the same, for a block that may name this dictionary. No other block can reach into it.
 pub fn decompress_with(block: [u8], edit output: [u8], dictionary: Dictionary) -> Size
     fails Damaged | DictionaryNeeded | OutputTooSmall {
   claim never allocates
