@@ -121,7 +121,11 @@ inline fn write_block(input: [u8], edit output: [u8], dictionary: read Dictionar
       and encoder.pack(input, edit output[body_start..input.size - 1], dictionary) is some(body) {
     header.write_packed(edit output, input.size, body)
     size = body_start + body.size()
-    if not body.uses_dictionary { return size }
+    if not body.uses_dictionary {
+      proof format.unnamed_decodes(dictionaries.bytes_of(dictionary), output, input)
+      return size
+    }
+
     if dictionary is some(given) and size + header.id_size < input.size {
       spec unnamed = output
       header.add_id(edit output, body_start, body.size(), given.id)
@@ -132,6 +136,7 @@ inline fn write_block(input: [u8], edit output: [u8], dictionary: read Dictionar
 
   start = header.write_plain(edit output, input.size)
   output[start..start + input.size].copy_from(input)
+  proof format.unnamed_decodes(dictionaries.bytes_of(dictionary), output, input)
   start + input.size
 }
 

@@ -128,6 +128,27 @@ pub proof fn last_literals(
   more_literals([], literals, input[end..], records, input.size)
 }
 
+// A block that names no dictionary decodes to what its body gives, whichever one is passed.
+pub proof fn unnamed_decodes(dictionary: [u8], bytes: [u8], input: [u8]) {
+  require layout(bytes) succeeds
+
+  spec parts = layout(bytes)
+
+  require parts.original_size == input.size, parts.dictionary_id is none
+  require gives_all(
+    [],
+    false,
+    bytes[parts.literals_start..parts.records_start],
+    bytes[parts.records_start..parts.block_size],
+    input,
+  )
+
+  claim decoded(bytes[..parts.block_size], dictionary) == input
+
+  // Cutting off what follows the block doesn't move its parts.
+  prove layout(bytes[..parts.block_size]) == parts
+}
+
 // A body that uses a dictionary decodes with it, once it's been moved behind a header that names
 // it.
 pub proof fn naming_decodes(dictionary: [u8], unnamed: [u8], named: [u8], input: [u8]) {
