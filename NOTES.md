@@ -1,7 +1,7 @@
 # Notes
 
 ## Open questions about the spec
-None.
+- May a compress that fails write to my buffer? The ticket on fixed slots doesn't say, so rule 8 stands and it may not. The price is that a buffer too small for the plain block takes two passes, one to measure and one to write. Without that rule it would take one.
 
 ## Rules that must always hold
 1. Every block decodes to the bytes that I compressed, with the same dictionary if I used one, even where a copy overlaps itself.
@@ -11,11 +11,13 @@ None.
 5. Decoding never hands me what my buffer held before, and leaves the rest of my buffer alone.
 6. Neither direction allocates for a block, and a block's work doesn't grow with the dictionary's size. Preparing a dictionary may allocate.
 7. Data that won't shrink is passed over quickly, and repeats that come after it are still found, within the stride's limits below.
-8. A buffer that's too small isn't written. Compressing changes nothing past the worst case, and a damaged block changes nothing past the original size that it gives.
+8. A buffer that's too small for the block, or for its original bytes when I decompress, isn't written. Compressing changes nothing past the worst case, and a damaged block changes nothing past the original size that it gives.
 9. The sizes in a block's header are the ones that compressing and decompressing return. I can read them, and the id that it names, with no dictionary and whatever follows the block.
 10. A block that names a dictionary is never decoded without one of that id, and that refusal leaves my buffer as it was.
 11. The compressor names a dictionary exactly when the block copies from it. A block that names none gives the same answer whichever one I pass.
 12. One version always gives the same block for an input and a dictionary, and using a dictionary never changes it. A later version may write another block, but has to decode every older one.
+13. Compressing succeeds whenever my buffer is at least as large as the block. Otherwise it fails as needing the worst case.
+14. The size of my buffer never changes which block I get.
 
 ## Other rules
 - Only a dictionary's last 65,536 bytes count, and its id is gzip's CRC-32 of those. An empty one gives the same blocks as none.
