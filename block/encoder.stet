@@ -45,7 +45,7 @@ simd fn pack_with_dictionary<bits>(input: [u8], edit body: [u8], dictionary: Dic
   claim if result is some(done) { done.size() <= body.size }
   claim if result is some(done) { done.gives(dictionary.bytes, body, input) }
 
-  pack_with_table<bits>(input, edit body, dictionary, is_near: false)
+  search<bits>(input, edit body, body.size, dictionary, is_near: false)
 }
 
 // In an input that a copy can reach right across, a slot has a whole position. That makes a probe
@@ -55,47 +55,66 @@ simd fn pack_near<bits>(input: [u8], edit body: [u8]) -> Body? {
   claim if result is some(done) { done.size() <= body.size }
   claim if result is some(done) { done.gives([], body, input) }
 
-  pack_with_table<bits>(input, edit body, none, is_near: true)
+  search<bits>(input, edit body, body.size, none, is_near: true)
 }
 
 simd fn pack_far(input: [u8], edit body: [u8]) -> Body? {
   claim if result is some(done) { done.size() <= body.size }
   claim if result is some(done) { done.gives([], body, input) }
 
-  pack_with_table<table_bits>(input, edit body, none, is_near: false)
+  search<table_bits>(input, edit body, body.size, none, is_near: false)
 }
 
-inline fn pack_with_table<bits>(
+// Returns what `pack` would for a body of `room` bytes, and writes nothing.
+pub fn measure(input: [u8], room: Size, dictionary: read Dictionary?) -> Body? {
+  if input.size <= small_size {
+    measure_with_table<small_table_bits>(input, room, dictionary)
+  } else {
+    measure_with_table<table_bits>(input, room, dictionary)
+  }
+}
+
+simd fn measure_with_table<bits>(input: [u8], room: Size, dictionary: read Dictionary?) -> Body? {
+  var nowhere = [u8(0); 0]
+  search<bits>(input, edit nowhere, room, dictionary, is_near: false, is_dry_run: true)
+}
+
+// Finds the repeats, and gives up once they and the literals take more than `room` bytes. A dry run
+// finds the same ones, and doesn't touch `body`.
+inline fn search<bits>(
   input: [u8],
   edit body: [u8],
+  room: Size,
   dictionary: read Dictionary?,
   is_near: Bool,
+  is_dry_run: Bool = false,
 ) -> Body? {
-  require not is_near or input.size <= max_distance
-  claim if result is some(done) { done.size() <= body.size }
-  claim if result is some(done) { done.gives(bytes_of(dictionary), body, input) }
+  require not is_near or input.size <= max_distance, is_dry_run or room == body.size
+  claim if result is some(done) { done.size() <= room }
+  claim if result is some(done) and not is_dry_run { done.gives(bytes_of(dictionary), body, input) }
 
   spec shared = bytes_of(dictionary)
   for line in 0..min(input.size, lookahead) by cache_line { input.prefetch(line) }
 
   // Each slot has the low 16 bits of a position that has been passed. At first that's position 0.
   var table = [u16(0); 1 << bits]
-  var gap = Gap { start: 0, end: body.size }
+  var gap = Gap { start: 0, end: room }
   var run_start: Size = 0, at: Size = 1, stride: Stride = 1, uses_dictionary = false
 
   // A probe reads a whole word, so none is made in the last seven bytes.
   probes_end = input.size - word_size + 1
   while at < probes_end {
     invariant every low_bits in table { low_bits < at }
-    invariant run_start <= min(at, input.size), gap.end <= body.size
-    invariant writer.has_written(shared, uses_dictionary, body, gap, input, run_start)
+    invariant run_start <= min(at, input.size), gap.end <= room
+    invariant is_dry_run or writer.has_written(shared, uses_dictionary, body, gap, input, run_start)
 
     // Misses aren't counted, since it's known where this stride's last one would be.
     var stride_end = min(at + stride * misses_per_stride, probes_end)
     while at < stride_end {
       invariant every low_bits in table { low_bits < at }
-      invariant run_start <= min(at, input.size), gap.end <= body.size, stride_end <= probes_end
-      invariant writer.has_written(shared, uses_dictionary, body, gap, input, run_start)
+      invariant run_start <= min(at, input.size), gap.end <= room, stride_end <= probes_end
+      invariant is_dry_run
+        or writer.has_written(shared, uses_dictionary, body, gap, input, run_start)
 
       spec has_used = uses_dictionary
       word = input.load_le64(at)
@@ -120,24 +139,33 @@ inline fn pack_with_table<bits>(
         table[slot_for<bits>(input.load_le64(end - 2))] = u16.wrap(end - 2)
       }
 
-      proof format.one_more_written(
-        shared,
-        has_used,
-        body[..gap.start],
-        body[gap.end..],
-        input,
-        run_start,
-        repeat.start,
-        end,
-        repeat.distance,
-      )
-      gap = try writer.add(input, run_start, repeat, edit body, gap)
+      if is_dry_run {
+        gap = try writer.skip(run_start, repeat, gap)
+      } else {
+        proof format.one_more_written(
+          shared,
+          has_used,
+          body[..gap.start],
+          body[gap.end..],
+          input,
+          run_start,
+          repeat.start,
+          end,
+          repeat.distance,
+        )
+        gap = try writer.add(input, run_start, repeat, edit body, gap)
+      }
+
       input.prefetch(end + lookahead)
       (run_start, at, stride) = (end, end, 1)
       stride_end = min(at + misses_per_stride, probes_end)
     }
 
     stride = pace.next(stride)
+  }
+
+  if is_dry_run {
+    return writer.sizes(input.size - run_start, room, gap, uses_dictionary)
   }
 
   proof format.last_literals(

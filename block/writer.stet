@@ -153,12 +153,40 @@ pub fn finish(tail: [u8], edit body: [u8], gap: Gap, uses_dictionary: Bool) -> B
     body[done.literals_size..done.size()] == (old body)[gap.end..]
   }
 
-  if tail.size > gap.end - gap.start { return none }
-  literals_size = gap.start + tail.size
-  records_size = body.size - gap.end
-  body[gap.start..literals_size].copy_from(tail)
-  body.copy_items(gap.end, literals_size, records_size)
-  Body { literals_size, record_count: records_size / record.size, uses_dictionary }
+  done = try sizes(tail.size, body.size, gap, uses_dictionary)
+  body[gap.start..done.literals_size].copy_from(tail)
+  body.copy_items(gap.end, done.literals_size, body.size - gap.end)
+  done
+}
+
+// Returns what `finish` does for a buffer of `room` bytes, and writes nothing.
+pub inline fn sizes(tail_size: Size, room: Size, gap: Gap, uses_dictionary: Bool) -> Body? {
+  require gap.end <= room
+
+  if tail_size > gap.end - gap.start { return none }
+  Body {
+    literals_size: gap.start + tail_size,
+    record_count: (room - gap.end) / record.size,
+    uses_dictionary,
+  }
+}
+
+// Returns the gap that `add` leaves, and writes nothing.
+pub inline fn skip(run_start: Size, repeat: Repeat, gap: Gap) -> Gap? {
+  require run_start <= repeat.start
+
+  run = repeat.start - run_start
+  copy_length = repeat.end - repeat.start - min_copy_size
+  start = gap.start + varint_size(run) + run + varint_size(copy_length)
+  end = gap.end - record.size
+  if start > end { none } else { Gap { start, end } }
+}
+
+// How many bytes `put_length` writes. There's no branch between 0 and 1, which is hard to predict.
+// branch.
+inline fn varint_size(length: Size) -> Size {
+  if length < long_code + 0x80 { return Int(length >= long_code) }
+  (u64(length - long_code).bit_width() + 6) / 7
 }
 
 // Writes a length's varint if it needs one, and returns where the next byte goes, or none if it

@@ -6,5 +6,6 @@ test "a length's varint is LEB128, and is only written if it fits" {
   leb128.put(edit expected, u64(extra))
   expect put_length(edit body[..expected.size], 0, long_code + extra) == expected.size
   expect body[..expected.size] == expected
+  expect varint_size(long_code + extra) == expected.size
   expect put_length(edit body[..expected.size - 1], 0, long_code + extra) is none
 }
