@@ -20,7 +20,7 @@ pub type Damaged = damage.Damaged
 // CRC-32 of the `bytes` that count.
 pub type Dictionary = dictionaries.Dictionary
 
-// The caller's buffer has to hold at least `needed` bytes. Nothing was written to it.
+// The caller's buffer is too small, and one of `needed` bytes is enough. Nothing was written to it.
 pub data OutputTooSmall { needed: Int }
 
 pub OutputTooSmall is Shown {
@@ -43,15 +43,20 @@ pub fn max_compressed_size(input_size: Size) -> Int {
 
 // Writes the input as one block at the start of `output`, and returns the block's size.
 //
-// `output` has to hold `max_compressed_size(input.size)` bytes, however well the input shrinks.
-// Those that the block doesn't take may be used as scratch space. The rest are left alone.
+// `output` only has to hold the block, and its size never changes which block that is. If it's too
+// small, the call fails as needing `max_compressed_size(input.size)` bytes, which is always enough.
+// Up to that many may be used as scratch space, and the rest are left alone.
+//
+// An `output` that couldn't hold the input as a plain block takes about twice as long.
 pub fn compress(input: [u8], edit output: [u8]) -> Size fails OutputTooSmall {
   claim never allocates
   claim terminates
-  claim fails == (output.size < input.size + 8)
+  claim if output.size >= input.size + 8 { succeeds }
   claim if fails { output == old output }
   claim if fails OutputTooSmall { needed } { needed == input.size + 8 }
-  claim if succeeds { output[input.size + 8..] == (old output)[input.size + 8..] }
+  claim if output.size >= input.size + 8 {
+    output[input.size + 8..] == (old output)[input.size + 8..]
+  }
 
   // By the format's rules, the block decodes to the input.
   claim if succeeds { format.decoded(output[..result], []) == input }
@@ -79,10 +84,12 @@ pub fn compress_with(input: [u8], edit output: [u8], dictionary: Dictionary) -> 
     fails OutputTooSmall {
   claim never allocates
   claim terminates
-  claim fails == (output.size < input.size + 8)
+  claim if output.size >= input.size + 8 { succeeds }
   claim if fails { output == old output }
   claim if fails OutputTooSmall { needed } { needed == input.size + 8 }
-  claim if succeeds { output[input.size + 8..] == (old output)[input.size + 8..] }
+  claim if output.size >= input.size + 8 {
+    output[input.size + 8..] == (old output)[input.size + 8..]
+  }
 
   // By the format's rules, the block decodes to the input.
   claim if succeeds { format.decoded(output[..result], dictionary.bytes) == input }
@@ -113,12 +120,15 @@ pub fn compress_with(input: [u8], edit output: [u8], dictionary: Dictionary) -> 
 inline fn write_block(input: [u8], edit output: [u8], dictionary: read Dictionary?) -> Size
     fails OutputTooSmall {
   needed = max_compressed_size(input.size)
-  if output.size < needed { fail OutputTooSmall { needed } }
+  if output.size < needed and not fits(input, output.size, dictionary) {
+    fail OutputTooSmall { needed }
+  }
 
-  // A packed block has to be smaller than the input, so that's all the room it gets.
+  // A packed block has to be smaller than the input, so it gets no more room than that.
   body_start = header.packed_size(input.size)
-  if body_start < input.size
-      and encoder.pack(input, edit output[body_start..input.size - 1], dictionary) is some(body) {
+  room = min(output.size, input.size - 1)
+  if body_start <= room
+      and encoder.pack(input, edit output[body_start..room], dictionary) is some(body) {
     header.write_packed(edit output, input.size, body)
     size = body_start + body.size()
     if not body.uses_dictionary {
@@ -138,6 +148,19 @@ inline fn write_block(input: [u8], edit output: [u8], dictionary: read Dictionar
   output[start..start + input.size].copy_from(input)
   proof format.unnamed_decodes(dictionaries.bytes_of(dictionary), output, input)
   start + input.size
+}
+
+// Whether the input's block takes at most `capacity` bytes. A buffer that's too small mustn't be
+// written, so this has to be known before any of the block is.
+fn fits(input: [u8], capacity: Size, dictionary: read Dictionary?) -> Bool {
+  // No block is larger than the plain one.
+  if capacity >= header.plain_size(input.size) + input.size { return true }
+
+  body_start = header.packed_size(input.size)
+  room = min(capacity, input.size - 1)
+  body_start <= room
+    and encoder.measure(input, room - body_start, dictionary) is some(body)
+    and (not body.uses_dictionary or body_start + header.id_size + body.size() <= room)
 }
 
 // Writes the block's original bytes at the start of `output`, and returns how many there are. The

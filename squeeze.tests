@@ -17,7 +17,8 @@ test "any bytes come back as they were" (input: List<u8>, spare: u8) {
 
 test "a buffer that's too small is refused, and left as it was" {
   var short = [u8(7); 10]
-  expect compress("abc", edit short) fails OutputTooSmall { needed: 11 }
+  expect compress("abc", edit short[..4]) fails OutputTooSmall { needed: 11 }
+  expect compress("nine long", edit short) fails OutputTooSmall { needed: 17 }
   expect decompress(compressed("eleven long"), edit short) fails OutputTooSmall { needed: 11 }
   expect short == [u8(7); 10]
 }

@@ -68,10 +68,16 @@ inline fn read_as(bytes: [u8], width: Width, is_packed: Bool, has_id: Bool) -> H
   Header { original_size, literals_start, records_start, block_size, dictionary_id }
 }
 
+pub fn plain_size(original_size: Size) -> Size {
+  require original_size < 1 << (8 * max_width)
+
+  1 + width_of(original_size)
+}
+
 // Writes a plain block's header, and returns its size.
 pub fn write_plain(edit output: [u8], original_size: Size) -> Size {
-  require output.size >= max_plain_size, original_size < 1 << (8 * max_width)
-  claim 1 <= result <= max_plain_size, output[0] < packed_flag
+  require original_size < 1 << (8 * max_width), output.size >= plain_size(original_size)
+  claim result == plain_size(original_size), 1 <= result <= max_plain_size, output[0] < packed_flag
   claim output[0] == result - 1, format.number(output, 1, result - 1) == original_size
   claim output[result..] == (old output)[result..]
 

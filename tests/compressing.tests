@@ -2,7 +2,7 @@
 
 import random
 import squeeze { Dictionary, OutputTooSmall }
-import ./helpers { compressed, decompressed, noise }
+import ./helpers { compressed, decompressed, expect_exact_fit, noise }
 import ./model { Step, packed_block }
 import ./plain
 import /bench/samples
@@ -13,6 +13,7 @@ fn is_plain(block: [u8]) -> Bool { block[0] < 0x80 }
 fn checked_block(input: [u8]) -> List<u8> {
   block = compressed(input)
   expect block == plain.compress(input)
+  expect_exact_fit(input, block)
   expect block.size <= input.size + 8
   expect if is_plain(block) { block.ends_with(input) } else { block.size < input.size }
   expect decompressed(block, input.size) == input
@@ -183,6 +184,7 @@ fn Both.new(bytes: [u8]) -> Both {
 fn Both.checked_block(self, input: [u8]) -> List<u8> {
   block = compressed(input, @fast)
   expect block == plain.compress(input, @slow)
+  expect_exact_fit(input, block, @fast)
   expect block.size <= input.size + 8
   expect if is_plain(block) { block.ends_with(input) } else { block.size < input.size }
   expect decompressed(block, input.size, @fast) == input
@@ -283,12 +285,12 @@ test "every short dictionary and input of a repeated pattern" {
   }
 }
 
-test "a buffer has to hold the worst case with a dictionary too" {
-  var short = [u8(7); 23]
+test "a buffer has to hold the block with a dictionary too, counting the id" {
+  var short = [u8(7); 10]
   expect squeeze.compress_with(
     "abcdefghabcdefgh",
     edit short,
     Dictionary("abcdefgh"),
   ) fails OutputTooSmall { needed: 24 }
-  expect short == [u8(7); 23]
+  expect short == [u8(7); 10]
 }

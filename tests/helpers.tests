@@ -1,7 +1,7 @@
 // Calls the package as a user would, on buffers that have been used before.
 
 import random
-import squeeze { Dictionary }
+import squeeze { Dictionary, OutputTooSmall }
 
 const stale: u8 = 0xee
 
@@ -18,6 +18,25 @@ pub fn compressed(input: [u8], dictionary: read Dictionary? = none) -> List<u8> 
   expect block[worst..].all(byte => byte == stale)
   block.truncate(size)
   block
+}
+
+// Compresses into a buffer of this size. Also expects a failure to leave it as it was.
+pub fn in_slot(input: [u8], slot_size: Size, dictionary: read Dictionary? = none) -> List<u8> {
+  var slot = List.filled(slot_size, stale)
+  size = compress(input, edit slot, dictionary) catch e {
+    expect slot == List.filled(slot_size, stale)
+    fail e
+  }
+
+  slot.truncate(size)
+  slot
+}
+
+// Expects a buffer of the block's size to get the block, and one of a byte less to be refused.
+pub fn expect_exact_fit(input: [u8], block: [u8], dictionary: read Dictionary? = none) {
+  expect in_slot(input, block.size, dictionary) == block
+  expect in_slot(input, block.size - 1, dictionary) fails OutputTooSmall { needed }
+    and needed == input.size + 8
 }
 
 pub fn decompress(block: [u8], edit output: [u8], dictionary: read Dictionary?) -> Size {
