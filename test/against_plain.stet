@@ -40,14 +40,32 @@ fn any_input(edit rng: random.Rng) -> List<u8> {
   }
 }
 
+fn compress(input: [u8], edit output: [u8], dictionary: read Dictionary?) -> Size {
+  given = dictionary else return squeeze.compress(input, edit output)
+  squeeze.compress_with(input, edit output, given)
+}
+
+// A buffer of this size has to get the block, or else be refused and left as it was.
+fn check_slot(input: [u8], slot_size: Size, dictionary: read Dictionary?, block: [u8]) {
+  var slot = List.filled(slot_size, stale)
+  size = compress(input, edit slot, dictionary) catch e {
+    if slot_size >= block.size { panic("a block that fits was refused") }
+    if e.needed != input.size + 8 { panic("a refusal didn't ask for the worst case") }
+    if slot.any(byte => byte != stale) { panic("a buffer that's too small was written") }
+    return
+  }
+
+  if slot[..size] != block { panic("the buffer's size changed the block") }
+}
+
 fn checked_block(input: [u8], dictionary: read Dictionary?, shared: plain.Shared) -> List<u8> {
   var block = List.filled(squeeze.max_compressed_size(input.size), stale)
-  block.truncate(match dictionary {
-    some(given) => squeeze.compress_with(input, edit block, given)
-    none => squeeze.compress(input, edit block)
-  })
-
+  block.truncate(compress(input, edit block, dictionary))
   if block != plain.compress(input, shared) { panic("the block isn't the plain version's") }
+  for slot_size in [block.size / 2, block.size - 1, block.size, block.size + 1, input.size] {
+    check_slot(input, slot_size, dictionary, block)
+  }
+
   if checked_output(block, input.size, dictionary) != input {
     panic("the block didn't decode to its input")
   }

@@ -1,9 +1,20 @@
 // Sends single blocks of 256 MiB through a built program.
 
 import random
-import squeeze { Dictionary }
+import squeeze { Dictionary, OutputTooSmall }
 
 const size = 256 << 20
+
+// The block has to fit a buffer of just its size, and a byte less has to be refused and left alone.
+fn check_exact_fit(block: [u8], compress: fn(edit [u8]) -> Size fails OutputTooSmall) {
+  var slot = List.filled(block.size, u8(0xee))
+  written = compress(edit slot[1..]) catch _ { 0 }
+  if written > 0 or slot.any(byte => byte != 0xee) {
+    panic("a buffer that's too small was written")
+  }
+
+  if compress(edit slot) != block.size or slot != block { panic("an exact fit got another block") }
+}
 
 fn check_round_trip(name: Str, input: [u8], largest_block: Int) {
   var block = List.filled(squeeze.max_compressed_size(input.size), u8(0))
@@ -11,6 +22,7 @@ fn check_round_trip(name: Str, input: [u8], largest_block: Int) {
   block.truncate(squeeze.compress(input, edit block))
   Console.print("{name}: {input.size} bytes became {block.size}")
   if block.size > largest_block { panic("the block is too large") }
+  check_exact_fit(block, slot => squeeze.compress(input, edit slot))
   if squeeze.decompress(block, edit output) != input.size or output != input {
     panic("the block didn't decode to its input")
   }
@@ -24,6 +36,7 @@ fn check_with_dictionary(name: Str, input: [u8], largest_block: Int) {
   block.truncate(squeeze.compress_with(input, edit block, dictionary))
   Console.print("{name}, with a dictionary: {input.size} bytes became {block.size}")
   if block.size > largest_block { panic("the block is too large") }
+  check_exact_fit(block, slot => squeeze.compress_with(input, edit slot, dictionary))
   if squeeze.dictionary_id(block) != dictionary.id { panic("the block doesn't name it") }
   if squeeze.decompress_with(block, edit output, dictionary) != input.size or output != input {
     panic("the block didn't decode to its input")
