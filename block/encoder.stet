@@ -1,6 +1,8 @@
 // Finds an input's repeats, with one probe of a small hash table at each position that it visits.
 // Where that misses and there's a dictionary, the dictionary's own table is probed too.
 
+part choice
+
 import ./dictionary as dictionaries { Dictionary, bytes_of }
 import ./format
 import ./hash { slot_for }
@@ -24,6 +26,8 @@ const cache_line = 64
 pub inline fn pack(input: [u8], edit body: [u8], dictionary: read Dictionary?) -> Body? {
   claim if result is some(done) { done.size() <= body.size }
   claim if result is some(done) { done.gives(bytes_of(dictionary), body, input) }
+  claim chosen(input, dictionary).has_sizes(result, body.size)
+  claim if result is not none { chosen(input, dictionary).are_in(body) }
 
   if dictionary is some(given) {
     if input.size <= small_size {
@@ -44,6 +48,8 @@ pub inline fn pack(input: [u8], edit body: [u8], dictionary: read Dictionary?) -
 simd fn pack_with_dictionary<bits>(input: [u8], edit body: [u8], dictionary: Dictionary) -> Body? {
   claim if result is some(done) { done.size() <= body.size }
   claim if result is some(done) { done.gives(dictionary.bytes, body, input) }
+  claim chosen_with<bits>(input, dictionary).has_sizes(result, body.size)
+  claim if result is not none { chosen_with<bits>(input, dictionary).are_in(body) }
 
   search<bits>(input, edit body, body.size, dictionary, is_near: false)
 }
@@ -54,6 +60,8 @@ simd fn pack_near<bits>(input: [u8], edit body: [u8]) -> Body? {
   require input.size <= max_distance
   claim if result is some(done) { done.size() <= body.size }
   claim if result is some(done) { done.gives([], body, input) }
+  claim chosen_with<bits>(input, none).has_sizes(result, body.size)
+  claim if result is not none { chosen_with<bits>(input, none).are_in(body) }
 
   search<bits>(input, edit body, body.size, none, is_near: true)
 }
@@ -61,12 +69,16 @@ simd fn pack_near<bits>(input: [u8], edit body: [u8]) -> Body? {
 simd fn pack_far(input: [u8], edit body: [u8]) -> Body? {
   claim if result is some(done) { done.size() <= body.size }
   claim if result is some(done) { done.gives([], body, input) }
+  claim chosen_with<table_bits>(input, none).has_sizes(result, body.size)
+  claim if result is not none { chosen_with<table_bits>(input, none).are_in(body) }
 
   search<table_bits>(input, edit body, body.size, none, is_near: false)
 }
 
 // Returns what `pack` would for a body of `room` bytes, and writes nothing.
 pub fn measure(input: [u8], room: Size, dictionary: read Dictionary?) -> Body? {
+  claim chosen(input, dictionary).has_sizes(result, room)
+
   if input.size <= small_size {
     measure_with_table<small_table_bits>(input, room, dictionary)
   } else {
@@ -75,6 +87,8 @@ pub fn measure(input: [u8], room: Size, dictionary: read Dictionary?) -> Body? {
 }
 
 simd fn measure_with_table<bits>(input: [u8], room: Size, dictionary: read Dictionary?) -> Body? {
+  claim chosen_with<bits>(input, dictionary).has_sizes(result, room)
+
   var nowhere = [u8(0); 0]
   search<bits>(input, edit nowhere, room, dictionary, is_near: false, is_dry_run: true)
 }
@@ -92,6 +106,9 @@ inline fn search<bits>(
   require not is_near or input.size <= max_distance, is_dry_run or room == body.size
   claim if result is some(done) { done.size() <= room }
   claim if result is some(done) and not is_dry_run { done.gives(bytes_of(dictionary), body, input) }
+  spec whole = chosen_with<bits>(input, dictionary)
+  claim whole.has_sizes(result, room)
+  claim if result is not none and not is_dry_run { whole.are_in(body) }
 
   spec shared = bytes_of(dictionary)
   for line in 0..min(input.size, lookahead) by cache_line { input.prefetch(line) }
@@ -107,6 +124,22 @@ inline fn search<bits>(
     invariant every low_bits in table { low_bits < at }
     invariant run_start <= min(at, input.size), gap.end <= room
     invariant is_dry_run or writer.has_written(shared, uses_dictionary, body, gap, input, run_start)
+    invariant whole.split_at(
+      rest<bits>(
+        input,
+        dictionary,
+        table,
+        run_start,
+        at,
+        stride,
+        stride_end_from(input, at, stride),
+      ),
+      uses_dictionary,
+      body,
+      room,
+      gap,
+      is_dry_run,
+    )
 
     // Misses aren't counted, since it's known where this stride's last one would be.
     var stride_end = min(at + stride * misses_per_stride, probes_end)
@@ -115,8 +148,18 @@ inline fn search<bits>(
       invariant run_start <= min(at, input.size), gap.end <= room, stride_end <= probes_end
       invariant is_dry_run
         or writer.has_written(shared, uses_dictionary, body, gap, input, run_start)
+      invariant whole.split_at(
+        rest<bits>(input, dictionary, table, run_start, at, stride, stride_end),
+        uses_dictionary,
+        body,
+        room,
+        gap,
+        is_dry_run,
+      )
 
       spec has_used = uses_dictionary
+      spec expected =
+        repeat_at(input, dictionary, table[slot_for<bits>(input.load_le64(at))], run_start, at)
       word = input.load_le64(at)
       low_bits = replace(edit table[slot_for<bits>(word)], u16.wrap(at))
       from: Size = if is_near { low_bits } else { latest_with(low_bits, at) }
@@ -129,9 +172,12 @@ inline fn search<bits>(
         uses_dictionary = true
         repeats.from_dictionary(given.bytes, found, input, at, run_start)
       } else {
+        prove expected is none
         at += stride
         continue
       }
+
+      prove expected == repeat
 
       // The positions inside a repeat aren't visited. Noting one near its end finds more repeats.
       end = repeat.end

@@ -74,6 +74,7 @@ pub spec fn is_added(
 // that's left, or none if they don't fit.
 pub inline fn add(input: [u8], run_start: Size, repeat: Repeat, edit body: [u8], gap: Gap) -> Gap? {
   require run_start <= repeat.start, repeat.end <= input.size, gap.end <= body.size
+  claim result == skip(run_start, repeat, gap)
   claim if result is some(left) { left.end <= body.size }
   claim if result is some(left) {
     is_added(
@@ -121,7 +122,12 @@ fn add_exactly(
   gap: Gap,
 ) -> Gap? {
   require gap.end <= body.size
-  claim if result is some(left) { left.end <= body.size }
+  spec size = format.varint_of(run.size).size + run.size + format.varint_of(copy_length).size
+  claim (result is none) == (gap.start + size + record.size > gap.end)
+  claim if result is some(left) {
+    left.start == gap.start + size and left.end == gap.end - record.size
+  }
+
   claim if result is some(left) {
     is_added(old body, gap, body, left, run, copy_length, distance)
   }
@@ -144,6 +150,7 @@ fn add_exactly(
 // if they don't fit.
 pub fn finish(tail: [u8], edit body: [u8], gap: Gap, uses_dictionary: Bool) -> Body? {
   require gap.end <= body.size
+  claim result == sizes(tail.size, body.size, gap, uses_dictionary)
   claim if result is some(done) {
     done.size() <= body.size and done.uses_dictionary == uses_dictionary
   }
@@ -185,6 +192,8 @@ pub inline fn skip(run_start: Size, repeat: Repeat, gap: Gap) -> Gap? {
 // How many bytes `put_length` writes. There's no branch between 0 and 1, which is hard to predict.
 // branch.
 inline fn varint_size(length: Size) -> Size {
+  claim result == format.varint_of(length).size
+
   if length < long_code + 0x80 { return Int(length >= long_code) }
   (u64(length - long_code).bit_width() + 6) / 7
 }
