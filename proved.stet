@@ -4,6 +4,7 @@
 must not panic
 
 import ./block/format
+import ./block/outcome
 import ./squeeze { Damaged, Dictionary, DictionaryNeeded, OutputTooSmall, Sizes }
 
 // Decompressing undoes compressing.
@@ -29,6 +30,42 @@ pub fn comes_back_with(
   block_size = squeeze.compress_with(input, edit store, dictionary)
   size = squeeze.decompress_with(store[..block_size], edit output, dictionary)
   output[..size] == input
+}
+
+// A buffer of any size gets the block that the worst case does, if it holds that block. Otherwise
+// it's refused as needing the worst case, and left as it was.
+pub fn fits_or_is_refused(input: [u8], edit roomy: [u8], edit slot: [u8]) -> Bool {
+  require roomy.size >= input.size + 8
+  claim succeeds and result
+
+  before = copy slot
+  block_size = squeeze.compress(input, edit roomy)
+  size = squeeze.compress(input, edit slot) catch e {
+    return slot.size < block_size and e.needed == input.size + 8 and slot == before
+  }
+
+  proof outcome.is_unique(roomy, slot, input, none)
+  slot[..size] == roomy[..block_size]
+}
+
+// The same holds with a dictionary.
+pub fn fits_or_is_refused_with(
+  dictionary: Dictionary,
+  input: [u8],
+  edit roomy: [u8],
+  edit slot: [u8],
+) -> Bool {
+  require roomy.size >= input.size + 8
+  claim succeeds and result
+
+  before = copy slot
+  block_size = squeeze.compress_with(input, edit roomy, dictionary)
+  size = squeeze.compress_with(input, edit slot, dictionary) catch e {
+    return slot.size < block_size and e.needed == input.size + 8 and slot == before
+  }
+
+  proof outcome.is_unique(roomy, slot, input, dictionary)
+  slot[..size] == roomy[..block_size]
 }
 
 // A receiver whose dictionary has another id never gets the wrong bytes. Either it gets the right

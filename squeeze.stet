@@ -12,6 +12,7 @@ import ./block/dictionary as dictionaries
 import ./block/encoder
 import ./block/format
 import ./block/header
+import ./block/outcome
 
 // Why a block was refused.
 pub type Damaged = damage.Damaged
@@ -51,6 +52,12 @@ pub fn max_compressed_size(input_size: Size) -> Int {
 pub fn compress(input: [u8], edit output: [u8]) -> Size fails OutputTooSmall {
   claim never allocates
   claim terminates
+
+  // There's one block for the input, and any buffer that holds it gets it.
+  claim fails == (output.size < outcome.layout(input, none).block_size)
+  claim if succeeds { outcome.is_in(output, input, none) }
+
+  // The worst case is always enough, and is all that may be written.
   claim if output.size >= input.size + 8 { succeeds }
   claim if fails { output == old output }
   claim if fails OutputTooSmall { needed } { needed == input.size + 8 }
@@ -84,6 +91,12 @@ pub fn compress_with(input: [u8], edit output: [u8], dictionary: Dictionary) -> 
     fails OutputTooSmall {
   claim never allocates
   claim terminates
+
+  // There's one block for the input, and any buffer that holds it gets it.
+  claim fails == (output.size < outcome.layout(input, dictionary).block_size)
+  claim if succeeds { outcome.is_in(output, input, dictionary) }
+
+  // The worst case is always enough, and is all that may be written.
   claim if output.size >= input.size + 8 { succeeds }
   claim if fails { output == old output }
   claim if fails OutputTooSmall { needed } { needed == input.size + 8 }
@@ -153,6 +166,8 @@ inline fn write_block(input: [u8], edit output: [u8], dictionary: read Dictionar
 // Whether the input's block takes at most `capacity` bytes. A buffer that's too small mustn't be
 // written, so this has to be known before any of the block is.
 fn fits(input: [u8], capacity: Size, dictionary: read Dictionary?) -> Bool {
+  claim result == (outcome.layout(input, dictionary).block_size <= capacity)
+
   // No block is larger than the plain one.
   if capacity >= header.plain_size(input.size) + input.size { return true }
 

@@ -79,6 +79,13 @@ test "the rules about dictionaries in proved.stet can be run" (input: List<u8>) 
   }
 }
 
+test "the rules about small buffers in proved.stet can be run" (pattern: List<u8>, slot_size: u8) {
+  input = pattern.repeat(5)
+  var roomy = noise(input.size + 8), slot = noise(slot_size, seed: 2)
+  expect proved.fits_or_is_refused(input, edit roomy, edit slot)
+  expect proved.fits_or_is_refused_with(Dictionary(pattern), input, edit roomy, edit slot)
+}
+
 test "a tiny block that says it's enormous is refused, however much it would give" {
   size = (1 << 56) - 1
   bomb = packed_block(size, [Step { run: ['a'], size: size - 1, distance: 1 }], "", width: 7)

@@ -231,3 +231,24 @@ pub proof fn length_reads_back(literals: [u8], at: Int, length: Int) {
   require 0 <= length <= 1 << 56, appears_at(literals, varint_of(length), at)
   claim length_at(literals, at, min(length, 15)) == (length, at + varint_of(length).size)
 }
+
+// Two plain blocks, or two packed ones, only have the same layout if they have the same header.
+pub proof fn same_header(one: [u8], other: [u8]) {
+  require layout(one) succeeds, layout(other) succeeds, layout(one) == layout(other)
+  require (one[0] < 0x80) == (other[0] < 0x80)
+
+  spec size = layout(one).literals_start
+  claim one[..size] == other[..size]
+
+  prove one[0] == other[0]
+  width = Int(one[0]) % 8
+  little_endian_same(one[1..1 + width], other[1..1 + width])
+  if one[0] >= 0x80 {
+    little_endian_same(one[1 + width..1 + 2 * width], other[1 + width..1 + 2 * width])
+    little_endian_same(one[1 + 2 * width..1 + 3 * width], other[1 + 2 * width..1 + 3 * width])
+  }
+
+  if one[0] >= 0xc0 {
+    little_endian_same(one[size - 4..size], other[size - 4..size])
+  }
+}
