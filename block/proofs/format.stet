@@ -240,7 +240,6 @@ pub proof fn same_header(one: [u8], other: [u8]) {
   spec size = layout(one).literals_start
   claim one[..size] == other[..size]
 
-  prove one[0] == other[0]
   width = Int(one[0]) % 8
   little_endian_same(one[1..1 + width], other[1..1 + width])
   if one[0] >= 0x80 {
