@@ -21,7 +21,7 @@ fn main() {
 | Call | What it does |
 |-|-|
 | `max_compressed_size(n)` | Returns the worst case for n bytes, which is n + 8. |
-| `compress(input, edit output)` | Writes one block, and returns its size. `output` has to hold the worst case, and all of that may be used as scratch space. A block that wouldn't shrink is stored plain. |
+| `compress(input, edit output)` | Writes one block, and returns its size. `output` only has to [hold the block](#fixed-slots), and up to the worst case of it may be used as scratch space. A block that wouldn't shrink is stored plain. |
 | `decompress(block, edit output)` | Writes the original bytes, and returns their size. It takes exactly one block. If that's damaged, part of `output` may have been written. |
 | `sizes(bytes)` | Returns the `block` and `original` sizes of the block that the bytes start with, so that blocks can be stored end to end. |
 | `Dictionary(bytes)` | Prepares a dictionary from the last 65,536 of these bytes. You can read those `bytes`, and its `id`, which is gzip's CRC-32 of them. |
@@ -36,6 +36,13 @@ A call fails with `OutputTooSmall { needed }`, with `DictionaryNeeded { id }`, o
 - **Repeats that follow noise can be missed,** so give unlike data its own blocks. NOTES.md says which ones.
 
 [demo/main.stet](demo/main.stet) stores a log in many blocks, with one buffer. Build it with `stet build demo/main.stet -o tmp/demo`, and run `tmp/demo`.
+
+## Fixed slots
+You can compress straight into a buffer that's smaller than the worst case, such as a page or a datagram, with a dictionary or without.
+
+- If the block fits, even exactly, you get the same block as a buffer of the worst case does. The rest of the slot may have been used as scratch space.
+- If it doesn't fit, nothing is written, and the call fails with `OutputTooSmall`. Its `needed` is the worst case, which is always enough, and not the block's size.
+- A buffer that couldn't hold the input as a plain block takes [about twice as long](#small-buffers), since the block is measured before it's written.
 
 ## Dictionaries
 A small message seldom repeats itself, but it does repeat other messages. Give the sender and the receiver the same typical bytes, and a block can copy from them.
@@ -101,10 +108,25 @@ These are for 1,000 JSON messages, one to a block, and are also the best of five
 
 With no dictionary the blocks are plain, so decompressing is just a copy. [bench/messages.stet](bench/messages.stet) prints this table. Large blocks gain little from a dictionary, and JSON logs in blocks of 64 KiB take about half as long again to compress with one.
 
+### Small buffers
+These are speeds of compressing, in MB/s, for 1 MB of each kind of data. They're the best of five runs on a busier day than the tables above, so compare along a row. [bench/slots.stet](bench/slots.stet) prints this table.
+
+| Blocks | Into the worst case | Into an exact fit | Refused, a byte short |
+|-|-|-|-|
+| Shipments, 16,256 bytes | 3,000 | 1,300 | 2,950 |
+| JSON logs, 4 KiB | 620 | 260 | 470 |
+| JSON logs, 64 KiB | 720 | 360 | 640 |
+| Random bytes, 4 KiB | 2,700 | 2,900 | 1,800 |
+| One shipment, with a dictionary | 1,290 | 640 | 1,380 |
+
+Random bytes lose nothing, since a buffer that holds the plain block needs no measuring. Measuring stops once the repeats that it has found overflow the buffer.
+
 ## What's proved
 These hold of the tuned code, for every input, block and dictionary, and whatever the buffers held before. What they say of `compress` and `decompress` holds of `compress_with` and `decompress_with` too. The claims are in [squeeze.stet](squeeze.stet), and those about several calls are in [proved.stet](proved.stet).
 
-- **Every block decodes to its original bytes,** including copies that overlap themselves. `compress` succeeds whenever `output` holds the worst case, and `decompress` accepts its block whenever `output` holds the original. A block from `compress_with` is accepted by `decompress_with`, with the same dictionary.
+- **Every block decodes to its original bytes,** including copies that overlap themselves. `decompress` accepts a block from `compress` whenever `output` holds the original. A block from `compress_with` is accepted by `decompress_with`, with the same dictionary.
+- **`compress` succeeds exactly when `output` is at least as large as the block,** and the worst case is always enough.
+- **The same input and dictionary always give the same block,** byte for byte, whatever the size of `output` and whatever it held before. That's for one version: a later one may write other blocks, and will still decode these.
 - **`decompress` does what the format says, on any bytes.** It accepts every sound block that fits and needs no other dictionary, and gives exactly the format's bytes, which come only from the block and the dictionary that it names. It refuses every other, and a `Damaged` is the first fault that the format meets.
 - **A copy that reaches before the start or past the end is refused.** The start is the first byte of the dictionary that the block names, or else of the output. The end is the block's original size, even if `output` has more room.
 - **A block that names a dictionary is never decoded without one of that id.** If its header is sound and nothing follows it, it fails with that id whatever your buffer's size, and nothing is written.
@@ -120,12 +142,13 @@ These hold of the tuned code, for every input, block and dictionary, and whateve
 ### Where the proofs stop
 - "The format" is [block/format.stet](block/format.stet), which restates FORMAT.md for the prover. That the two agree is only tested. The round trip, and the rules about your buffers, don't depend on that.
 - After a block is refused, `output` may hold anything up to the block's original size.
+- The claims name an input's block by [block/outcome.stet](block/outcome.stet) and [block/choice.stet](block/choice.stet), which restate the search without a buffer, so a change to the search has to be made there too. They share some of the compressor's code. The rules about small buffers don't depend on their being right, since proved.stet compares two real calls.
 - Nothing is proved about how well or how fast data shrinks. A compressor that stored every block plain would keep all of the rules above.
 - The proofs assume the claims of Stet's standard library. No rule is left to a guard, or to the code testing its own answer.
 
 ## What's only tested
 - **The format is the one in FORMAT.md.** The decoder is compared with a slow one that's written from that page, on sound and damaged blocks, and on blocks that were worked by hand.
-- **The same input and dictionary always give the same block,** whatever `output` held before, and an empty dictionary gives the same blocks as none. That's for one version: a later one may write other blocks, and will still decode these. [tests/plain.stet](tests/plain.stet) compresses a byte at a time, and the package has to write the same blocks. A script compares 10,000 of them and pins their checksum, and compares 10,000 more with dictionaries.
+- **The blocks are the ones that a plain compressor writes,** and an empty dictionary gives the same blocks as none. [tests/plain.stet](tests/plain.stet) compresses a byte at a time, and the package has to write the same blocks. A script compares 10,000 of them and pins their checksum, and compares 10,000 more with dictionaries.
 - **Data with repeats shrinks,** and a block is packed whenever the repeats that were found save a byte, counting any id. The stride grows over noise, and text or a pattern that keeps repeating is still found after it.
 - **A block's work doesn't grow with the dictionary's size.** A script checks that a message takes at most five times as long with 65,536 bytes as with one message's worth. In practice it's the same.
-- **The built program works at a large size.** A script sends blocks of 256 MiB through it, with a dictionary and without.
+- **The built program works at a large size.** A script sends blocks of 256 MiB through it, with a dictionary and without, and into buffers that just fit.
