@@ -124,25 +124,29 @@ Random bytes lose nothing, since a buffer that holds the plain block needs no me
 ## What's proved
 These hold of the tuned code, for every input, block and dictionary, and whatever the buffers held before. What they say of `compress` and `decompress` holds of `compress_with` and `decompress_with` too. The claims are in [squeeze.stet](squeeze.stet), and those about several calls are in [proved.stet](proved.stet).
 
-- **Every block decodes to its original bytes,** including copies that overlap themselves. `decompress` accepts a block from `compress` whenever `output` holds the original. A block from `compress_with` is accepted by `decompress_with`, with the same dictionary.
+- **Every block decodes to its original bytes,** including copies that overlap themselves. `output` only has to hold the original, and a block from `compress_with` goes to `decompress_with`, with the same dictionary.
 - **`compress` succeeds exactly when `output` is at least as large as the block,** and the worst case is always enough.
-- **The same input and dictionary always give the same block,** byte for byte, whatever the size of `output` and whatever it held before. That's for one version: a later one may write other blocks, and will still decode these.
-- **`decompress` does what the format says, on any bytes.** It accepts every sound block that fits and needs no other dictionary, and gives exactly the format's bytes, which come only from the block and the dictionary that it names. It refuses every other, and a `Damaged` is the first fault that the format meets.
+- **The same input and dictionary always give the same block,** byte for byte, whatever the size of `output` and whatever it held before.
+- **`decompress` does what the format says, on any bytes.** It accepts a block exactly when the block keeps the format's rules, fits in `output` and needs no other dictionary. The bytes that it gives come only from the block and your dictionary. A `Damaged` names the first rule that's broken.
 - **A copy that reaches before the start or past the end is refused.** The start is the first byte of the dictionary that the block names, or else of the output. The end is the block's original size, even if `output` has more room.
 - **A block that names a dictionary is never decoded without one of that id.** If its header is sound and nothing follows it, it fails with that id whatever your buffer's size, and nothing is written.
 - **`compress_with` names its dictionary exactly when the block copies from it,** and `compress` never names one. A block that names none gives the same bytes, or the same failure, with any dictionary or with none.
 - **A dictionary keeps the last 65,536 of your bytes,** and its id is their CRC-32, as Stet's standard library defines it.
 - **What `output` held before never shows in the bytes that `decompress` gives,** and has no effect on whether a block is refused.
 - **A block is at most 8 bytes larger than its input.** If it isn't smaller, it's marked as plain and ends with the input itself.
-- **The rest of your buffer is left alone.** Neither direction writes to a buffer that's too small, and `needed` is the worst case, or the original size that the block gives. `compress` changes nothing past the worst case. `decompress` changes nothing past the original size that the block gives, even if it's damaged, and nothing at all if `sizes` refuses it.
-- **Blocks can be stored end to end.** Whatever follows a block, `sizes` gives the size that `compress` returned for it, and the size that `decompress` returns, and `dictionary_id` gives the id that it names.
+- **A buffer that's too small isn't written.** `needed` is the worst case when you compress, and the block's original size when you decompress.
+- **`compress` changes nothing past the worst case.** Up to there it may overwrite bytes after the block, so in a smaller slot that's any of them. Leave a footer out of the slice that you pass.
+- **`decompress` changes nothing past the original size that the block gives,** even if the block is damaged. If `sizes` refuses the block, nothing is written.
+- **Blocks can be stored end to end.** Whatever follows a block, `sizes` gives the size that `compress` returned for it, and the size that `decompress` returns, and `dictionary_id` gives the id that it names. `decompress` refuses bytes after a block, so use `sizes` to cut one out of its slot.
 - **No input, block or dictionary can make a call panic,** loop forever, or read or write outside the buffers that it's given.
 - **`compress`, `decompress`, `sizes` and `dictionary_id` never allocate.** The compiler checks that for native builds of this package.
 
 ### Where the proofs stop
+- The rules don't say that damage is noticed. A changed block that still keeps the format's rules is accepted, and so is the wrong dictionary if it has the right id. Both can give wrong bytes, with no failure.
+- The proofs are about this version alone. A later one may write other blocks. That it will still decode these is a promise, and isn't proved.
 - "The format" is [block/format.stet](block/format.stet), which restates FORMAT.md for the prover. That the two agree is only tested. The round trip, and the rules about your buffers, don't depend on that.
 - After a block is refused, `output` may hold anything up to the block's original size.
-- The claims name an input's block by [block/outcome.stet](block/outcome.stet) and [block/choice.stet](block/choice.stet), which restate the search without a buffer, so a change to the search has to be made there too. They share some of the compressor's code. The rules about small buffers don't depend on their being right, since proved.stet compares two real calls.
+- [block/outcome.stet](block/outcome.stet) and [block/choice.stet](block/choice.stet) tell the prover which block an input gets, so a change to the search has to be made there too. They share code with the compressor, but the rules about small buffers don't rest on that: proved.stet compares two real calls.
 - Nothing is proved about how well or how fast data shrinks. A compressor that stored every block plain would keep all of the rules above.
 - The proofs assume the claims of Stet's standard library. No rule is left to a guard, or to the code testing its own answer.
 
