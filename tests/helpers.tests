@@ -2,6 +2,7 @@
 
 import random
 import squeeze { Dictionary, OutputTooSmall }
+import /bench/samples
 
 const stale: u8 = 0xee
 
@@ -57,4 +58,9 @@ pub fn decompressed(block: [u8], room: Size, dictionary: read Dictionary? = none
 pub fn noise(size: Size, seed: Int = 1) -> List<u8> {
   var rng = random.new(seed)
   rng.bytes(size)
+}
+
+// Messages with nothing between them.
+pub fn shipments(first: Size, count: Size) -> Text {
+  List.filled_by(count, i => samples.shipment(first + i)).join("")
 }

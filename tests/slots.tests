@@ -3,12 +3,8 @@
 import codec
 import random
 import squeeze { Dictionary, OutputTooSmall }
-import ./helpers { compressed, decompressed, expect_exact_fit, in_slot, noise }
+import ./helpers { compressed, decompressed, expect_exact_fit, in_slot, noise, shipments }
 import /bench/samples
-
-fn shipments(first: Size, count: Size) -> Text {
-  List.filled_by(count, i => samples.shipment(first + i)).join("")
-}
 
 test "a tiny plain block fits exactly, and no block fits in no bytes" {
   expect in_slot("", 1) == [0]

@@ -1,0 +1,39 @@
+// Checks what a refusal says to someone who only has its text, as in a log.
+
+import squeeze { Dictionary }
+import ./helpers { compressed, noise, shipments }
+import /bench/samples
+
+// The text that the call fails with in a buffer of this size, or none if it succeeds. Also expects
+// a failure to leave the buffer as it was.
+fn refusal<E: Shown>(room: Size, call: fn(edit [u8]) -> Size fails E) -> Text? {
+  before = noise(room, seed: 9)
+  var output = copy before
+  _ = call(edit output) catch e {
+    expect output == before
+    return "{e}"
+  }
+
+  none
+}
+
+test "a refusal to compress gives the worst case as a size that's enough" {
+  batch = shipments(1000, 128)
+  dictionary = Dictionary(samples.early_shipments())
+  text = "the output buffer is too small: a size of 16264 is enough"
+  expect refusal(each(1200, 1359), slot => squeeze.compress(batch, edit slot)) == text
+  expect refusal(1360, slot => squeeze.compress(batch, edit slot)) is none
+  expect refusal(1290, slot => squeeze.compress_with(batch, edit slot, dictionary)) == text
+  expect refusal(1291, slot => squeeze.compress_with(batch, edit slot, dictionary)) is none
+}
+
+test "a refusal to decompress gives the original size as one that's enough" {
+  batch = shipments(1000, 128)
+  dictionary = Dictionary(samples.early_shipments())
+  (block, named) = (compressed(batch), compressed(batch, dictionary))
+  text = "the output buffer is too small: a size of 16256 is enough"
+  expect refusal(16_255, output => squeeze.decompress(block, edit output)) == text
+  expect refusal(16_255, output => squeeze.decompress_with(named, edit output, dictionary)) == text
+  expect refusal(0, output => squeeze.decompress([1, 1, 'a'], edit output))
+    == "the output buffer is too small: a size of 1 is enough"
+}
