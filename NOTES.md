@@ -16,8 +16,9 @@
 10. A block that names a dictionary is never decoded without one of that id, and that refusal leaves my buffer as it was.
 11. The compressor names a dictionary exactly when the block copies from it. A block that names none gives the same answer whichever one I pass.
 12. One version always gives the same block for an input and a dictionary, and using a dictionary never changes it. A later version may write another block, but has to decode every older one.
-13. Compressing succeeds whenever my buffer is at least as large as the block. Otherwise it fails as needing the worst case.
+13. Compressing succeeds whenever my buffer is at least as large as the block. Otherwise it's refused for lack of room.
 14. The size of my buffer never changes which block I get.
+15. A refusal for lack of room gives a size that's enough, never calls it the least, and leaves my buffer as it was. That size is the worst case when I compress, and the block's original size when I decompress.
 
 ## Other rules
 - Only a dictionary's last 65,536 bytes count, and its id is gzip's CRC-32 of those. An empty one gives the same blocks as none.

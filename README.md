@@ -29,7 +29,9 @@ fn main() {
 | `decompress_with(block, edit output, dictionary)` | Is like `decompress`, for a block that names this dictionary or none. |
 | `dictionary_id(bytes)` | Returns the id that the block at the start of the bytes names, or none. It needs no dictionary. |
 
-A call fails with `OutputTooSmall { needed }`, with `DictionaryNeeded { id }`, or with a `Damaged` that says what's wrong. A block can be any size, and a copy reaches up to 64 KiB back. The format is this package's own, and is in [FORMAT.md](FORMAT.md).
+A call fails with `OutputTooSmall { needed }`, with `DictionaryNeeded { id }`, or with a `Damaged` that says what's wrong. `OutputTooSmall` reads `the output buffer is too small: a size of N is enough`, where N is `needed`. That's the worst case when you compress, and the block's original size when you decompress.
+
+A block can be any size, and a copy reaches up to 64 KiB back. The format is this package's own, and is in [FORMAT.md](FORMAT.md).
 
 - **There's no checksum,** so a flipped bit usually decodes to the wrong bytes, with no failure.
 - **A few hostile bytes can give any original size.** Choose your buffer's size yourself, or check `original` or `needed` before you allocate that much. `OutputTooSmall` doesn't mean that the block is sound.
@@ -41,7 +43,7 @@ A call fails with `OutputTooSmall { needed }`, with `DictionaryNeeded { id }`, o
 You can compress straight into a buffer that's smaller than the worst case, such as a page or a datagram, with a dictionary or without.
 
 - If the block fits, even exactly, you get the same block as a buffer of the worst case does. The rest of the slot may have been used as scratch space.
-- If it doesn't fit, nothing is written, and the call fails with `OutputTooSmall`. Its `needed` is the worst case, which is always enough, and not the block's size.
+- If it doesn't fit, nothing is written, and the call fails with `OutputTooSmall`. Its `needed` is the worst case, which is always enough, and not the block's size. A much smaller slot may do.
 - A buffer that couldn't hold the input as a plain block takes [about twice as long](#small-buffers), since the block is measured before it's written.
 
 ## Dictionaries
@@ -153,6 +155,7 @@ These hold of the tuned code, for every input, block and dictionary, and whateve
 ## What's only tested
 - **The format is the one in FORMAT.md.** The decoder is compared with a slow one that's written from that page, on sound and damaged blocks, and on blocks that were worked by hand.
 - **The blocks are the ones that a plain compressor writes,** and an empty dictionary gives the same blocks as none. [tests/plain.stet](tests/plain.stet) compresses a byte at a time, and the package has to write the same blocks. A script compares 10,000 of them and pins their checksum, and compares 10,000 more with dictionaries.
+- **A refusal's text gives a size that's enough, and doesn't call it the least.** The rules about `needed` are proved, and its wording isn't. A test reads the size from the text, and makes the call again with that much room.
 - **Data with repeats shrinks,** and a block is packed whenever the repeats that were found save a byte, counting any id. The stride grows over noise, and text or a pattern that keeps repeating is still found after it.
 - **A block's work doesn't grow with the dictionary's size.** A script checks that a message takes at most five times as long with 65,536 bytes as with one message's worth. In practice it's the same.
 - **The built program works at a large size.** A script sends blocks of 256 MiB through it, with a dictionary and without, and into buffers that just fit.

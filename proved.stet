@@ -33,7 +33,7 @@ pub fn comes_back_with(
 }
 
 // A buffer of any size gets the block that the worst case does, if it holds that block. Otherwise
-// it's refused as needing the worst case, and left as it was.
+// it's left as it was, and the refusal gives the worst case.
 pub fn fits_or_is_refused(input: [u8], edit roomy: [u8], edit slot: [u8]) -> Bool {
   require roomy.size >= input.size + 8
   claim succeeds and result

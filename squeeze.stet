@@ -21,11 +21,14 @@ pub type Damaged = damage.Damaged
 // CRC-32 of the `bytes` that count.
 pub type Dictionary = dictionaries.Dictionary
 
-// The caller's buffer is too small, and one of `needed` bytes is enough. Nothing was written to it.
+// The caller's buffer is too small, and nothing was written to it. One of `needed` bytes is enough,
+// though a much smaller one may do for compressing.
 pub data OutputTooSmall { needed: Int }
 
 pub OutputTooSmall is Shown {
-  fn text(self) -> Text { "the output buffer has to hold {@needed} bytes" }
+  fn text(self) -> Text {
+    "the output buffer is too small: a size of {@needed} is enough"
+  }
 }
 
 // The block names a dictionary with this id, and wasn't given one. Nothing was written.
@@ -45,8 +48,8 @@ pub fn max_compressed_size(input_size: Size) -> Int {
 // Writes the input as one block at the start of `output`, and returns the block's size.
 //
 // `output` only has to hold the block, and its size never changes which block that is. If it's too
-// small, the call fails as needing `max_compressed_size(input.size)` bytes, which is always enough.
-// Up to that many may be used as scratch space, and the rest are left alone.
+// small, the failure gives `max_compressed_size(input.size)`, which is always enough. Up to that
+// many bytes may be used as scratch space, and the rest are left alone.
 //
 // An `output` that couldn't hold the input as a plain block takes about twice as long.
 pub fn compress(input: [u8], edit output: [u8]) -> Size fails OutputTooSmall {
