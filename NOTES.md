@@ -1,7 +1,7 @@
 # Notes
 
 ## Open questions about the spec
-- May a compress that fails write to my buffer? The ticket on fixed slots doesn't say, so rule 8 stands and it may not. The price is that a buffer too small for the plain block takes two passes, one to measure and one to write. Without that rule it would take one.
+None.
 
 ## Rules that must always hold
 1. Every block decodes to the bytes that I compressed, with the same dictionary if I used one, even where a copy overlaps itself.
