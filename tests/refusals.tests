@@ -1,6 +1,6 @@
 // Checks what a refusal says to someone who only has its text, as in a log.
 
-import squeeze { Dictionary }
+import squeeze { Damaged, Dictionary }
 import ./helpers { compress, compressed, decompress, noise, shipments }
 import /bench/samples
 
@@ -67,4 +67,16 @@ test "any refusal for lack of room gives a size that works, and doesn't call it 
   input = pattern.repeat(repeats)
   check_advice(input, none, room)
   check_advice(input, Dictionary(pattern), room)
+}
+
+test "each kind of damage has its own text" {
+  expect Damaged.all.map(reason => "{reason}") == [
+    "the block is cut short",
+    "there are more bytes after the block",
+    "the bytes don't start with a block's header",
+    "a length in the block is cut short or too large",
+    "the block's literals don't add up to its size",
+    "a copy in the block reaches before its start",
+    "a copy in the block reaches past its end",
+  ]
 }
