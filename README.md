@@ -35,6 +35,7 @@ A block can be any size, and a copy reaches up to 64 KiB back. The format is thi
 
 - **There's no checksum,** so a flipped bit usually decodes to the wrong bytes, with no failure.
 - **A few hostile bytes can give any original size.** Choose your buffer's size yourself, or check `original` or `needed` before you allocate that much. `OutputTooSmall` doesn't mean that the block is sound.
+- **A block's size can give away a secret in it,** even if you encrypt the block. [Keep a secret out](#fixed-slots) of any block that holds text that someone else chooses.
 - **Repeats that follow noise can be missed,** so give unlike data its own blocks. NOTES.md says which ones.
 
 [demo/main.stet](demo/main.stet) stores a log in many blocks, with one buffer. Build it with `stet build demo/main.stet -o tmp/demo`, and run `tmp/demo`.
@@ -45,6 +46,10 @@ You can compress straight into a buffer that's smaller than the worst case, such
 - If the block fits, even exactly, you get the same block as a buffer of the worst case does. The rest of the slot may have been used as scratch space.
 - If it doesn't fit, nothing is written, and the call fails with `OutputTooSmall`. Its `needed` is the worst case, which is always enough, and not the block's size. A much smaller slot may do.
 - A buffer that couldn't hold the input as a plain block takes [about twice as long](#small-buffers), since the block is measured before it's written.
+
+**What to watch for**
+- **Keep a secret out of any block that holds text that someone else chooses.** A right guess repeats part of the secret, which makes the block smaller, and its size shows even if you encrypt it. `session=7391046285&note=session=7391&end=of-message` takes 47 bytes, and with a guess of `7392` it takes 48. So whoever sees the sizes can find the secret a digit at a time.
+- **Trimming an input can make its block larger,** so be ready for a refusal on every try. 9 zero bytes fit a slot of 8, but 7 or 8 of them don't.
 
 ## Dictionaries
 A small message seldom repeats itself, but it does repeat other messages. Give the sender and the receiver the same typical bytes, and a block can copy from them.

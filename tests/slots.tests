@@ -91,3 +91,18 @@ test "a block isn't made again without the dictionary to fit a smaller buffer" {
   expect compressed(input).size < compressed(input, dictionary).size
   check_every_size(input, dictionary)
 }
+
+test "a shorter input can be refused where a longer one fits" {
+  zeros = [u8(0); 9]
+  expect in_slot(zeros, 8) == [0x81, 9, 1, 1, 0, 0x41, 0, 0]
+  expect in_slot(zeros[..8], 8) fails e
+    and "{e}" == "the output buffer is too small: a size of 16 is enough"
+
+  expect in_slot(zeros[..7], 8) fails e
+    and "{e}" == "the output buffer is too small: a size of 15 is enough"
+}
+
+test "a right guess at a secret makes its block smaller" {
+  expect compressed("session=7391046285&note=session=7391&end=of-message").size == 47
+  expect compressed("session=7391046285&note=session=7392&end=of-message").size == 48
+}
