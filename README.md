@@ -47,8 +47,39 @@ You can compress straight into a buffer that's smaller than the worst case, such
 - If it doesn't fit, nothing is written, and the call fails with `OutputTooSmall`. Its `needed` is the worst case, which is always enough, and not the block's size. A much smaller slot may do.
 - A buffer that couldn't hold the input as a plain block takes [about twice as long](#small-buffers), since the block is measured before it's written.
 
+This stores a block in a page with a footer, and reads it back.
+
+```stet
+import local/squeeze
+
+fn main() {
+  message = "to be or not to be, that is the question. ".repeat(200)
+  footer = "end of page 0042"
+
+  var page = [u8(0); 4096]
+  footer_start = page.size - footer.size
+  page[footer_start..].copy_from(footer)
+
+  // Leave the footer out of the slot, and clear the padding afterwards.
+  block_size = squeeze.compress(message, edit page[..footer_start])
+  page[block_size..footer_start].fill(0)
+  Console.print("the footer is unchanged: {page[footer_start..] == footer.bytes}")
+
+  // A reader only has the page, and cuts the block out by the size in its header.
+  slot = page[..footer_start]
+  block = slot[..squeeze.sizes(slot).block]
+
+  var output = [u8(0); 16_384]  // The most that this program accepts.
+  size = squeeze.decompress(block, edit output)
+  Console.print("{block.size} bytes became {size} again: {output[..size] == message.bytes}")
+}
+```
+
 **What to watch for**
 - **Keep a secret out of any block that holds text that someone else chooses.** A right guess repeats part of the secret, which makes the block smaller, and its size shows even if you encrypt it. `session=7391046285&note=session=7391&end=of-message` takes 47 bytes, and with a guess of `7392` it takes 48. So whoever sees the sizes can find the secret a digit at a time.
+- **Leave a footer out of what you pass, and clear any padding afterwards.** Scratch space can reach the slot's last byte, however small the block is. So a footer inside the slot can be lost, and padding that was zero can hold pieces of your input.
+- **Cut the block out before you decompress it,** by the size that `sizes` reads from its header. A whole page fails with `there are more bytes after the block`.
+- **Track which pages you've written.** Cut out that way, a page of zeros reads as a sound, empty block, so a page that was never written gives no failure.
 - **Trimming an input can make its block larger,** so be ready for a refusal on every try. 9 zero bytes fit a slot of 8, but 7 or 8 of them don't.
 
 ## Dictionaries
@@ -163,4 +194,5 @@ These hold of the tuned code, for every input, block and dictionary, and whateve
 - **A refusal's text gives a size that's enough, and doesn't call it the least.** The rules about `needed` are proved, and its wording isn't. A test reads the size from the text, and makes the call again with that much room.
 - **Data with repeats shrinks,** and a block is packed whenever the repeats that were found save a byte, counting any id. The stride grows over noise, and text or a pattern that keeps repeating is still found after it.
 - **A block's work doesn't grow with the dictionary's size.** A script checks that a message takes at most five times as long with 65,536 bytes as with one message's worth. In practice it's the same.
+- **The examples on this page run as shown.** A script takes each from here and runs it, changing only the import's path.
 - **The built program works at a large size.** A script sends blocks of 256 MiB through it, with a dictionary and without, and into buffers that just fit.

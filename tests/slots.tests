@@ -2,7 +2,7 @@
 
 import codec
 import random
-import squeeze { Dictionary, OutputTooSmall }
+import squeeze { Damaged, Dictionary, OutputTooSmall, Sizes }
 import ./helpers { compressed, decompressed, expect_exact_fit, in_slot, noise, shipments }
 import /bench/samples
 
@@ -27,6 +27,23 @@ test "a batch of orders goes into a page" {
 
   named = in_slot(batch, 1291, Dictionary(samples.early_shipments()))
   expect named.size == 1291 and squeeze.dictionary_id(named) == 0x4509_6bb7
+}
+
+test "a footer that's left out is kept, and the block has to be cut out of its page" {
+  batch = shipments(1000, 128)
+  footer = noise(16)
+  var page = concat([[u8(0); 4080], footer])
+  expect squeeze.compress(batch, edit page[..4080]) == 1360
+  expect page[4080..] == footer
+  expect squeeze.sizes(page) == Sizes { block: 1360, original: 16_256 }
+  expect decompressed(page[..1360], batch.size) == batch.bytes
+  expect decompressed(page, batch.size) fails Damaged.trailing_bytes
+}
+
+test "a page of zeros starts with a sound, empty block" {
+  page = [u8(0); 4096]
+  expect squeeze.sizes(page) == Sizes { block: 1, original: 0 }
+  expect decompressed(page[..1], 100).is_empty()
 }
 
 test "small messages go into 23 bytes with a dictionary" {
