@@ -114,7 +114,7 @@ Preparing one allocates 128 KiB, and a copy of its bytes. Using it never changes
 - **Two dictionaries with the same id can't be told apart.** A block that's given the wrong one of them usually decodes to the wrong bytes, with no failure. That's rare by chance and easy to do on purpose, so check that a new dictionary's id differs from those in use.
 - **Keep a dictionary for as long as you keep its blocks.** To change to a new one, give it to the receivers first, and have them choose by `dictionary_id`. With none or another, a block fails with `DictionaryNeeded { id }`, and nothing is written.
 - **Put no secrets in one.** Whoever can send you a block can make it decode to any part of the dictionary.
-- **The id takes 4 bytes,** so a block that copies little from the dictionary can be larger than it would be without it.
+- **A dictionary can make a block larger.** The id takes 4 bytes, and a block isn't tried again without the dictionary. So one that copies little from it can grow, be stored plain, or no longer fit its slot. `-abcdef` and 100 zero bytes fit in 16 bytes, but take 17 with the dictionary `abcdefghijklmnop`.
 - A version of this package from before dictionaries refuses a block that names one, as `bad_header`.
 
 ## Speed
