@@ -2,7 +2,7 @@
 
 import random
 import squeeze { Dictionary, OutputTooSmall }
-import ./helpers { compressed, decompressed, expect_exact_fit, noise }
+import ./helpers { compressed, decompressed, expect_exact_fit, from_hex, noise }
 import ./model { Step, packed_block }
 import ./plain
 import /bench/samples
@@ -253,6 +253,22 @@ test "a repeat is found up to 65,536 bytes back in a dictionary, and no further"
   lead = List.filled(each(20, 65_400), u8(1))
   dictionary = Both(phrase + List.filled(distance - phrase.size - lead.size, u8(0)))
   expect dictionary.checked_block(lead + phrase).contains(phrase) == (distance > 65_536)
+}
+
+test "one byte before a copy of a full dictionary puts all of it out of reach" {
+  var bytes = List<u8>(), x = 1
+  for _ in 0..65_536 {
+    x = (1_103_515_245 * x + 12_345) % (1 << 31)
+    bytes.push(u8(x >> 23))
+  }
+
+  full = Both(bytes)
+  expect bytes.starts_with(from_hex("83 2c 4f 88")) and full.fast.id == 0xddad_349f
+  expect full.checked_block(bytes)
+    == from_hex("c3 00 00 01 03 00 00 01 00 00 9f 34 ad dd ed ff 03 f0 ff ff")
+
+  shifted = full.checked_block(concat(["x", bytes]))
+  expect shifted.size == 65_541 and shifted.starts_with(from_hex("03 01 00 01"))
 }
 
 test "a longer dictionary gives the same blocks as its last 65,536 bytes" {

@@ -1,7 +1,7 @@
 // Gives the decoder blocks that the compressor didn't write.
 
-import squeeze { Damaged, Dictionary }
-import ./helpers { decompressed, noise }
+import squeeze { Damaged, Dictionary, Sizes }
+import ./helpers { decompressed, from_hex, noise }
 import ./model { Step, packed_block }
 import ./plain
 
@@ -106,6 +106,14 @@ test "a copy can reach the last byte, and no further, even if the buffer has roo
   expect decompressed(packed_block(total - 1, steps, ""), 1000) fails Damaged.copy_past_end
 }
 
+test "a copy's start is checked before its end, and the buffer's size before both" {
+  (both, past_end) = (from_hex("81 05 01 01 61 11 01 00"), from_hex("81 05 01 01 61 11 00 00"))
+  expect decompressed(both, 100) fails e and "{e}" == "a copy in the block reaches before its start"
+  expect decompressed(past_end, 100) fails e and "{e}" == "a copy in the block reaches past its end"
+  expect decompressed(each(both, past_end), 4) fails e
+    and "{e}" == "the output buffer is too small: a size of 5 is enough"
+}
+
 test "a block that gives too small a size changes nothing past it" {
   // Whole rows would fit in the buffer, so only the block's own size holds them back.
   step = Step { run: noise(each(3, 40)), size: each(4, 40, 100), distance: each(1, 110) }
@@ -131,6 +139,23 @@ test "an enormous length is refused at once" {
 test "a header can be wider than it needs to be" {
   steps = [Step { run: "ab".bytes, size: 4, distance: 2 }]
   expect decompressed(packed_block(7, steps, "c", width: each(1..=7)), 9) == "abababc".bytes
+}
+
+test "a plain block can have the widest header, and a packed one can have no records" {
+  block = from_hex(each("07 03 00 00 00 00 00 00 61 62 63", "81 03 03 00 61 62 63"))
+  expect decompressed(block, 100) == "abc".bytes
+  expect squeeze.sizes(block) == Sizes { block: if block[0] == 7 { 11 } else { 7 }, original: 3 }
+}
+
+test "a packed block can be empty, and can still name a dictionary" {
+  expect decompressed([0x80], 100).is_empty()
+
+  named = from_hex("c0 00 00 00 00")
+  expect decompressed(named, 100, Dictionary("")).is_empty()
+  expect decompressed(named, 100) fails e
+    and "{e}" == "the block needs the dictionary with the id 00000000"
+
+  expect decompressed(named[..4], 100) fails e and "{e}" == "the block is cut short"
 }
 
 // A run of 15 and a copy of 19, with these varints to add to them.
@@ -209,6 +234,12 @@ test "a damaged block is treated as the model says" (drafts: List<Draft>, at: u1
   var block = sound
   block[block.size - 1 - Int(at) % block.size] = byte
   expect_as_modeled(block, size + 100)
+}
+
+test "a flipped bit can give the wrong bytes, with no failure" {
+  // This is FORMAT.md's packed block, with a distance of 1 in place of 3.
+  expect decompressed(from_hex("81 10 04 01 61 62 63 21 83 00 00"), 100)
+    == "ab{"c".repeat(13)}!".bytes
 }
 
 test "each bit of a block is flipped in turn" {

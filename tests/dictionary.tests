@@ -2,7 +2,7 @@
 
 import squeeze { Damaged, Dictionary, DictionaryNeeded, OutputTooSmall, Sizes }
 import tasks
-import ./helpers { compressed, decompressed, noise }
+import ./helpers { compressed, decompressed, from_hex, noise }
 import ./model { Step, packed_block }
 import /bench/samples
 
@@ -103,6 +103,14 @@ test "an id of 0 isn't the same as none" {
   expect squeeze.dictionary_id(block) == 0
   expect decompressed(block, 5) fails DictionaryNeeded { id: 0 }
   expect decompressed(block, 5, Dictionary("")) == "xxxxx".bytes
+}
+
+test "a block can read out all of a dictionary, and can't tell two with the same id apart" {
+  text = each("plumless was paid in full today", "buckeroo was paid in full today")
+  dictionary = Dictionary(text)
+  expect dictionary.id == 0xa516_7d92
+  expect decompressed(from_hex("c1 1f 01 01 92 7d 16 a5 0c f0 1e 00"), 100, dictionary)
+    == text.bytes
 }
 
 test "blocks that were made with different dictionaries can be stored end to end" {

@@ -1,5 +1,6 @@
 // Calls the package as a user would, on buffers that have been used before.
 
+import codec
 import random
 import squeeze { Dictionary, OutputTooSmall }
 import /bench/samples
@@ -52,6 +53,11 @@ pub fn decompressed(block: [u8], room: Size, dictionary: read Dictionary? = none
   expect output[size..].all(byte => byte == stale)
   output.truncate(size)
   output
+}
+
+// Reads bytes as FORMAT.md writes them, with a space between each two.
+pub fn from_hex(text: Str) -> List<u8> {
+  codec.from_hex(text.replace(" ", "")) else panic("this isn't hex: {text}")
 }
 
 // Bytes that won't shrink.

@@ -3,7 +3,7 @@
 import codec
 import random
 import squeeze { Damaged, Dictionary, OutputTooSmall, Sizes }
-import ./helpers { compressed, decompressed, expect_exact_fit, in_slot, noise, shipments }
+import ./helpers { compressed, decompressed, expect_exact_fit, from_hex, in_slot, noise, shipments }
 import /bench/samples
 
 test "a tiny plain block fits exactly, and no block fits in no bytes" {
@@ -105,7 +105,12 @@ test "a block that's plain isn't packed to fit a smaller buffer" {
 test "a block isn't made again without the dictionary to fit a smaller buffer" {
   dictionary = Dictionary("abcdefghijklmnop")
   input = concat(["-abcdef", List.filled(100, u8(0))])
-  expect compressed(input).size < compressed(input, dictionary).size
+  expect in_slot(input, 16) == from_hex("81 6b 09 01 2d 61 62 63 64 65 66 00 50 f8 00 00")
+  expect in_slot(input, 17, dictionary)
+    == from_hex("c1 6b 03 02 93 c0 3a 94 2d 00 50 f1 00 00 21 10 00")
+  expect in_slot(input, 16, dictionary) fails e
+    and "{e}" == "the output buffer is too small: a size of 115 is enough"
+
   check_every_size(input, dictionary)
 }
 
