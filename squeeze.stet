@@ -305,18 +305,23 @@ inline fn read_block(block: [u8], edit output: [u8], dictionary: read Dictionary
     fails Damaged | DictionaryNeeded | OutputTooSmall {
   parts = header.read(block)
   if parts.block_size < block.size { fail Damaged.trailing_bytes }
-  var shared: [u8] = []
+  var dictionary_bytes: [u8] = []
   if parts.dictionary_id is some(id) {
     given = dictionary else fail DictionaryNeeded { id }
     if given.id != id { fail DictionaryNeeded { id } }
-    shared = given.bytes
+    dictionary_bytes = given.bytes
   }
 
   size = parts.original_size
   if output.size < size { fail OutputTooSmall { needed: size } }
 
   literals_size = parts.records_start - parts.literals_start
-  decoder.unpack(shared, block[parts.literals_start..], literals_size, edit output[..size])
+  decoder.unpack(
+    dictionary_bytes,
+    block[parts.literals_start..],
+    literals_size,
+    edit output[..size],
+  )
   size
 }
 

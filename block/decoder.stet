@@ -12,7 +12,7 @@ import ./sprint { Place, is_reached }
 
 // If a block's copies are this long on average, many of them need two rows. Then moving two every
 // time costs less than guessing wrong.
-const long_average = 16
+const long_copy_size = 16
 
 // Fills all of the output, or fails. The body is the block's literals, and then its records. A
 // block that names no dictionary is given an empty one.
@@ -27,33 +27,47 @@ pub fn unpack(dictionary: [u8], body: [u8], literals_size: Size, edit output: [u
   if literals_size == body.size {
     finish(body, edit output)
   } else if not dictionary.is_empty() {
-    unpack_with(dictionary, body, literals_size, edit output)
-  } else if record.size * (output.size - literals_size)
-      >= long_average * (body.size - literals_size) {
-    unpack_by<2>(body, literals_size, edit output)
+    unpack_with_dictionary(dictionary, body, literals_size, edit output)
+  } else if has_long_copies(body.size, literals_size, output.size) {
+    unpack_without_dictionary<2>(body, literals_size, edit output)
   } else {
-    unpack_by<1>(body, literals_size, edit output)
+    unpack_without_dictionary<1>(body, literals_size, edit output)
   }
 }
 
+// Whether the average copy takes at least `long_copy_size` bytes. It's only a guide to speed, so
+// the varints among the literals are ignored, and it multiplies to save a division.
+inline fn has_long_copies(body_size: Size, literals_size: Size, original_size: Size) -> Bool {
+  copy_count = (body_size - literals_size) / record.size
+  copied_size = original_size - literals_size
+  copied_size >= copy_count * long_copy_size
+}
+
 // These two have their own copies of the loop, so a block with no dictionary pays nothing for one.
-simd fn unpack_by<rows>(body: [u8], literals_size: Size, edit output: [u8]) fails Damaged {
-  require literals_size <= body.size
-  proved require (body.size - literals_size) % record.size == 0
-
-  unpack_records<rows>([], body, literals_size, edit output)
-}
-
-simd fn unpack_with(dictionary: [u8], body: [u8], literals_size: Size, edit output: [u8])
+simd fn unpack_without_dictionary<rows>(body: [u8], literals_size: Size, edit output: [u8])
     fails Damaged {
   require literals_size <= body.size
   proved require (body.size - literals_size) % record.size == 0
 
-  unpack_records<2>(dictionary, body, literals_size, edit output)
+  decode_all_records<rows>([], body, literals_size, edit output)
 }
 
-inline fn unpack_records<rows>(dictionary: [u8], body: [u8], literals_size: Size, edit output: [u8])
+simd fn unpack_with_dictionary(dictionary: [u8], body: [u8], literals_size: Size, edit output: [u8])
     fails Damaged {
+  require literals_size <= body.size
+  proved require (body.size - literals_size) % record.size == 0
+
+  decode_all_records<2>(dictionary, body, literals_size, edit output)
+}
+
+// Sprints through the records, and decodes each one that stops the sprint. Every copy in the sprint
+// moves at least `rows` rows.
+inline fn decode_all_records<rows>(
+  dictionary: [u8],
+  body: [u8],
+  literals_size: Size,
+  edit output: [u8],
+) fails Damaged {
   require literals_size <= body.size
   proved require (body.size - literals_size) % record.size == 0
   spec original =
@@ -79,17 +93,21 @@ inline fn unpack_records<rows>(dictionary: [u8], body: [u8], literals_size: Size
       output.size,
     )
     place = if dictionary.is_empty() {
-      decode_apart(body, literals_size, edit output, stop)
+      decode_record_without_dictionary(body, literals_size, edit output, stop)
     } else {
-      decode_one(dictionary, body, literals_size, edit output, stop)
+      decode_record(dictionary, body, literals_size, edit output, stop)
     }
   }
 }
 
 // This isn't inline, since its calls would push the sprint's variables out of their registers. With
 // a dictionary, most of a small block's records leave the sprint, so there a call would cost more.
-simd fn decode_apart(body: [u8], literals_size: Size, edit output: [u8], start: Place) -> Place
-    fails Damaged {
+simd fn decode_record_without_dictionary(
+  body: [u8],
+  literals_size: Size,
+  edit output: [u8],
+  start: Place,
+) -> Place fails Damaged {
   require start.used <= literals_size, literals_size + record.size <= start.unread <= body.size
   require start.at <= output.size
   proved require is_reached([], body, literals_size, output, start)
@@ -97,11 +115,11 @@ simd fn decode_apart(body: [u8], literals_size: Size, edit output: [u8], start: 
     result.unread < start.unread and result.used <= literals_size and result.at <= output.size
   }
 
-  decode_one([], body, literals_size, edit output, start)
+  decode_record([], body, literals_size, edit output, start)
 }
 
 // Decodes what's left of the next record.
-inline fn decode_one(
+inline fn decode_record(
   dictionary: [u8],
   body: [u8],
   literals_size: Size,
@@ -139,14 +157,14 @@ inline fn decode_one(
   size = min_copy_size + read_length(next.copy_code, literals, edit used)
   if next.distance > dictionary.size + at { fail :copy_before_start }
   if size > output.size - at { fail :copy_past_end }
-  shared = if next.distance > at {
+  moved = if next.distance > at {
     moves.copy_from_dictionary(dictionary, edit output, at, next.distance, size)
   } else {
     0
   }
 
-  if shared < size {
-    moves.copy_back(edit output, at + shared, next.distance, size - shared)
+  if moved < size {
+    moves.copy_back(edit output, at + moved, next.distance, size - moved)
   }
 
   proof format.copy_gives(dictionary, output, at, at + size, next.distance)

@@ -110,7 +110,7 @@ inline fn search<bits>(
   claim whole.has_sizes(result, room)
   claim if result is not none and not is_dry_run { whole.are_in(body) }
 
-  spec shared = bytes_of(dictionary)
+  spec dictionary_bytes = bytes_of(dictionary)
   for line in 0..min(input.size, lookahead) by cache_line { input.prefetch(line) }
 
   // Each slot has the low 16 bits of a position that has been passed. At first that's position 0.
@@ -123,7 +123,8 @@ inline fn search<bits>(
   while at < probes_end {
     invariant every low_bits in table { low_bits < at }
     invariant run_start <= min(at, input.size), gap.end <= room
-    invariant is_dry_run or writer.has_written(shared, uses_dictionary, body, gap, input, run_start)
+    invariant is_dry_run
+      or writer.has_written(dictionary_bytes, uses_dictionary, body, gap, input, run_start)
     invariant whole.split_at(
       rest<bits>(
         input,
@@ -147,7 +148,7 @@ inline fn search<bits>(
       invariant every low_bits in table { low_bits < at }
       invariant run_start <= min(at, input.size), gap.end <= room, stride_end <= probes_end
       invariant is_dry_run
-        or writer.has_written(shared, uses_dictionary, body, gap, input, run_start)
+        or writer.has_written(dictionary_bytes, uses_dictionary, body, gap, input, run_start)
       invariant whole.split_at(
         rest<bits>(input, dictionary, table, run_start, at, stride, stride_end),
         uses_dictionary,
@@ -189,7 +190,7 @@ inline fn search<bits>(
         gap = try writer.skip(run_start, repeat, gap)
       } else {
         proof format.one_more_written(
-          shared,
+          dictionary_bytes,
           has_used,
           body[..gap.start],
           body[gap.end..],
@@ -215,7 +216,7 @@ inline fn search<bits>(
   }
 
   proof format.last_literals(
-    shared,
+    dictionary_bytes,
     uses_dictionary,
     body[..gap.start],
     body[gap.end..],
