@@ -11,14 +11,14 @@ const total = 1 << 20
 fn main() {
   Console.print("MB/s                              worst case   exact fit     refused")
   var rng = random.new(1)
-  orders = List.filled_by(total / 127, i => samples.shipment(1000 + i))
-  report("orders, 16,256 bytes", pieces(orders.join(""), 16_256), none)
+  shipments = List.filled_by(total / 127, i => samples.shipment(1000 + i))
+  report("shipments, 16,256 bytes", pieces(shipments.join(""), 16_256), none)
   report("JSON logs, 4 KiB", pieces(samples.json_logs(total, edit rng), 4096), none)
   report("JSON logs, 64 KiB", pieces(samples.json_logs(total, edit rng), 65_536), none)
   report("random bytes, 4 KiB", pieces(rng.bytes(total), 4096), none)
   report(
-    "one order, with a dictionary",
-    orders.map(order => order.bytes.list()),
+    "one shipment, with a dictionary",
+    shipments.map(shipment => shipment.bytes.list()),
     Dictionary(samples.early_shipments()),
   )
 }

@@ -5,6 +5,10 @@
 
 part of encoder
 
+// No slice in a running program has more items than this, so it's no limit on a caller. But a
+// proof's lists can be any size, so a spec function that passes one to real code has to require it.
+pub const max_input_size = 1 << 48
+
 pub spec data Parts { literals: List<u8>, records: List<u8>, uses_dictionary: Bool }
 
 pub spec fn Parts.size(self) -> Int { @literals.size + @records.size }
@@ -48,7 +52,7 @@ spec fn Parts.split_at(
 }
 
 pub spec fn chosen(input: [u8], dictionary: read Dictionary?) -> Parts {
-  require input.size <= 1 << 48
+  require input.size <= max_input_size
 
   if input.size <= small_size {
     chosen_with<small_table_bits>(input, dictionary)
@@ -58,7 +62,7 @@ pub spec fn chosen(input: [u8], dictionary: read Dictionary?) -> Parts {
 }
 
 spec fn chosen_with<bits>(input: [u8], dictionary: read Dictionary?) -> Parts {
-  require input.size <= 1 << 48
+  require input.size <= max_input_size
 
   rest<bits>(input, dictionary, [u16(0); 1 << bits], 0, 1, 1, stride_end_from(input, 1, 1))
 }
@@ -75,7 +79,7 @@ spec fn rest<bits>(
 ) -> Parts {
   opaque
 
-  require 0 <= run_start <= min(at, input.size), input.size <= 1 << 48
+  require 0 <= run_start <= min(at, input.size), input.size <= max_input_size
   decreases (max(input.size - at, 0), Int(at >= stride_end))
   claim result.records.size % 3 == 0
 
@@ -131,7 +135,7 @@ spec fn repeat_at(
 ) -> Repeat? {
   opaque
 
-  require 0 <= run_start <= at, at + word_size <= input.size <= 1 << 48
+  require 0 <= run_start <= at, at + word_size <= input.size <= max_input_size
   claim if result is some(repeat) { run_start <= repeat.start <= at < repeat.end <= input.size }
 
   word = input.load_le64(at)

@@ -187,7 +187,7 @@ inline fn search<bits>(
       }
 
       if is_dry_run {
-        gap = try writer.skip(run_start, repeat, gap)
+        gap = try writer.measure_add(run_start, repeat, gap)
       } else {
         proof format.one_more_written(
           dictionary_bytes,
@@ -212,7 +212,7 @@ inline fn search<bits>(
   }
 
   if is_dry_run {
-    return writer.sizes(input.size - run_start, room, gap, uses_dictionary)
+    return writer.measure_finish(input.size - run_start, room, gap, uses_dictionary)
   }
 
   proof format.last_literals(

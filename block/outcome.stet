@@ -2,13 +2,13 @@
 // write this one into any buffer that holds it.
 
 import ./dictionary as dictionaries { Dictionary }
-import ./encoder { chosen }
+import ./encoder { chosen, max_input_size }
 import ./format { Layout }
 import ./header
 
 // Where the block's parts are. It's packed just if that makes it smaller than the input.
 pub spec fn layout(input: [u8], dictionary: read Dictionary?) -> Layout {
-  require input.size <= 1 << 48
+  require input.size <= max_input_size
 
   parts = chosen(input, dictionary)
   start = header.packed_size(input.size) + if parts.uses_dictionary { 4 } else { 0 }
@@ -34,7 +34,7 @@ pub spec fn layout(input: [u8], dictionary: read Dictionary?) -> Layout {
 
 // Whether these bytes start with the input's block.
 pub spec fn is_in(bytes: [u8], input: [u8], dictionary: read Dictionary?) -> Bool {
-  require input.size <= 1 << 48
+  require input.size <= max_input_size
 
   expected = layout(input, dictionary)
   format.layout(bytes) returns found
@@ -48,7 +48,9 @@ pub spec fn is_in(bytes: [u8], input: [u8], dictionary: read Dictionary?) -> Boo
 
 // That leaves no choice about any byte of the block.
 pub proof fn is_unique(one: [u8], other: [u8], input: [u8], dictionary: read Dictionary?) {
-  require input.size <= 1 << 48, is_in(one, input, dictionary), is_in(other, input, dictionary)
+  require input.size <= max_input_size,
+    is_in(one, input, dictionary),
+    is_in(other, input, dictionary)
 
   spec expected = layout(input, dictionary)
   claim one[..expected.block_size] == other[..expected.block_size]

@@ -74,7 +74,7 @@ pub spec fn is_added(
 // that's left, or none if they don't fit.
 pub inline fn add(input: [u8], run_start: Size, repeat: Repeat, edit body: [u8], gap: Gap) -> Gap? {
   require run_start <= repeat.start, repeat.end <= input.size, gap.end <= body.size
-  claim result == skip(run_start, repeat, gap)
+  claim result == measure_add(run_start, repeat, gap)
   claim if result is some(left) { left.end <= body.size }
   claim if result is some(left) {
     is_added(
@@ -150,7 +150,7 @@ fn add_exactly(
 // if they don't fit.
 pub fn finish(tail: [u8], edit body: [u8], gap: Gap, uses_dictionary: Bool) -> Body? {
   require gap.end <= body.size
-  claim result == sizes(tail.size, body.size, gap, uses_dictionary)
+  claim result == measure_finish(tail.size, body.size, gap, uses_dictionary)
   claim if result is some(done) {
     done.size() <= body.size and done.uses_dictionary == uses_dictionary
   }
@@ -160,14 +160,19 @@ pub fn finish(tail: [u8], edit body: [u8], gap: Gap, uses_dictionary: Bool) -> B
     body[done.literals_size..done.size()] == (old body)[gap.end..]
   }
 
-  done = try sizes(tail.size, body.size, gap, uses_dictionary)
+  done = try measure_finish(tail.size, body.size, gap, uses_dictionary)
   body[gap.start..done.literals_size].copy_from(tail)
   body.copy_items(gap.end, done.literals_size, body.size - gap.end)
   done
 }
 
 // Returns what `finish` does for a buffer of `room` bytes, and writes nothing.
-pub inline fn sizes(tail_size: Size, room: Size, gap: Gap, uses_dictionary: Bool) -> Body? {
+pub inline fn measure_finish(
+  tail_size: Size,
+  room: Size,
+  gap: Gap,
+  uses_dictionary: Bool,
+) -> Body? {
   require gap.end <= room
 
   if tail_size > gap.end - gap.start { return none }
@@ -179,7 +184,7 @@ pub inline fn sizes(tail_size: Size, room: Size, gap: Gap, uses_dictionary: Bool
 }
 
 // Returns the gap that `add` leaves, and writes nothing.
-pub inline fn skip(run_start: Size, repeat: Repeat, gap: Gap) -> Gap? {
+pub inline fn measure_add(run_start: Size, repeat: Repeat, gap: Gap) -> Gap? {
   require run_start <= repeat.start
 
   run = repeat.start - run_start
@@ -190,7 +195,6 @@ pub inline fn skip(run_start: Size, repeat: Repeat, gap: Gap) -> Gap? {
 }
 
 // How many bytes `put_length` writes. There's no branch between 0 and 1, which is hard to predict.
-// branch.
 inline fn varint_size(length: Size) -> Size {
   claim result == format.varint_of(length).size
 

@@ -109,7 +109,9 @@ fn main() {
     check_damaged(block, input.size + 100, none, edit rng)
   }
 
-  // This is the checksum of the blocks that the package wrote before it was tuned.
+  // This catches a change to the blocks that was made in the plain version too. If you didn't mean
+  // to change them, that's a bug. If you did, check that older blocks still decode, and put the
+  // printed checksum here. Do that too if you've only changed how the inputs are drawn.
   Console.print("the blocks' checksum is {checksum}")
   if checksum != 4_285_993_124 { panic("the blocks have changed") }
 

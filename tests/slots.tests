@@ -17,7 +17,7 @@ test "a packed block fits exactly" {
   expect codec.hex(in_slot("abcabcabcabcabc!", 11)) == "8110040161626321830200"
 }
 
-test "a batch of orders goes into a page" {
+test "a batch of shipments goes into a page" {
   batch = shipments(1000, 128)
   block = in_slot(batch, 4096)
   expect batch.size == 16_256 and block.size == 1360
