@@ -31,24 +31,36 @@ pub spec fn Parts.are_in(self, body: [u8]) -> Bool {
     and body[@literals.size..@size()] == @records
 }
 
-// Whether the parts are what's on the two sides of the gap, and then what's still to be written.
-// A dry run only has the sizes.
-spec fn Parts.split_at(
-  self,
-  later: Parts,
-  uses_dictionary: Bool,
+// Whether `body` starts with these parts, which have these sizes and decode to the input. There are
+// no sizes just if the parts don't fit.
+pub spec fn is_packed(
+  input: [u8],
+  dictionary: read Dictionary?,
+  parts: Parts,
   body: [u8],
-  room: Int,
-  gap: Gap,
-  is_dry_run: Bool,
+  sizes: Body?,
 ) -> Bool {
-  @literals.size == gap.start + later.literals.size
+  parts.has_sizes(sizes, body.size)
+    and if sizes is some(done) {
+      parts.are_in(body) and done.gives(bytes_of(dictionary), body, input)
+    } else {
+      true
+    }
+}
+
+// Whether the parts are the size of what's outside the gap, and of what's still to be written.
+spec fn Parts.add_up(self, later: Parts, room: Int, gap: Gap, uses_dictionary: Bool) -> Bool {
+  gap.end <= room
+    and @literals.size == gap.start + later.literals.size
     and @records.size == later.records.size + room - gap.end
     and @uses_dictionary == (uses_dictionary or later.uses_dictionary)
-    and (is_dry_run
-      or (gap.end <= body.size
-        and @literals == body[..gap.start] + later.literals
-        and @records == later.records + body[gap.end..]))
+}
+
+// Whether the parts are what's on the two sides of the gap, and then what's still to be written.
+spec fn Parts.are_begun_in(self, body: [u8], gap: Gap, later: Parts) -> Bool {
+  gap.end <= body.size
+    and @literals == body[..gap.start] + later.literals
+    and @records == later.records + body[gap.end..]
 }
 
 pub spec fn chosen(input: [u8], dictionary: read Dictionary?) -> Parts {
@@ -64,7 +76,20 @@ pub spec fn chosen(input: [u8], dictionary: read Dictionary?) -> Parts {
 spec fn chosen_with<bits>(input: [u8], dictionary: read Dictionary?) -> Parts {
   require input.size <= max_input_size
 
-  rest<bits>(input, dictionary, [u16(0); 1 << bits], 0, 1, 1, stride_end_from(input, 1, 1))
+  chosen_from<bits>(input, dictionary, [u16(0); 1 << bits], 0, 1)
+}
+
+// What's still to be written, when a run starts and its first probe is at `at`.
+spec fn chosen_from<bits>(
+  input: [u8],
+  dictionary: read Dictionary?,
+  table: [u16; 1 << bits],
+  run_start: Int,
+  at: Int,
+) -> Parts {
+  require 0 <= run_start <= min(at, input.size), input.size <= max_input_size
+
+  rest<bits>(input, dictionary, table, run_start, at, 1, stride_end_from(input, at, 1))
 }
 
 // What's still to be written, when the next probe is at `at`.
@@ -83,9 +108,7 @@ spec fn rest<bits>(
   decreases (max(input.size - at, 0), Int(at >= stride_end))
   claim result.records.size % 3 == 0
 
-  if at + word_size > input.size {
-    return Parts { literals: input[run_start..], records: [], uses_dictionary: false }
-  }
+  if at + word_size > input.size { return only_literals(input[run_start..]) }
 
   if at >= stride_end {
     next = pace.next(stride)
@@ -112,8 +135,19 @@ spec fn rest<bits>(
   }
 
   later = rest<bits>(input, dictionary, noted, end, end, 1, stride_end_from(input, end, 1))
+  with_repeat(input, run_start, repeat, later)
+}
+
+spec fn only_literals(literals: [u8]) -> Parts {
+  Parts { literals, records: [], uses_dictionary: false }
+}
+
+// The parts for a run and the repeat that ends it, and then for all that comes later.
+spec fn with_repeat(input: [u8], run_start: Int, repeat: Repeat, later: Parts) -> Parts {
+  require 0 <= run_start <= repeat.start, repeat.end <= input.size
+
   run = input[run_start..repeat.start]
-  copy_size = end - repeat.start
+  copy_size = repeat.end - repeat.start
   Parts {
     literals: format.varint_of(run.size) + run + format.varint_of(copy_size - 4) + later.literals,
     records: later.records + format.record_of(run.size, copy_size, repeat.distance),
