@@ -13,6 +13,7 @@ import ./block/encoder
 import ./block/format
 import ./block/header
 import ./block/outcome
+import ./block/writer { Body }
 
 // Why a block was refused.
 pub type Damaged = damage.Damaged
@@ -140,26 +141,24 @@ inline fn write_block(input: [u8], edit output: [u8], dictionary: read Dictionar
     fail OutputTooSmall { needed }
   }
 
-  // A packed block has to be smaller than the input, so it gets no more room than that.
   body_start = header.packed_size(input.size)
-  room = min(output.size, input.size - 1)
-  if body_start <= room
-      and encoder.pack(input, edit output[body_start..room], dictionary) is some(body) {
+  if packed_room(input, output.size) is some(room)
+      and encoder.pack(input, edit output[body_start..body_start + room], dictionary) is some(body)
+      and size_with_id(body) <= room {
     header.write_packed(edit output, input.size, body)
-    size = body_start + body.size()
-    if not body.uses_dictionary {
-      proof format.unnamed_decodes(dictionaries.bytes_of(dictionary), output, input)
-      return size
-    }
-
-    if dictionary is some(given) and size + header.id_size < input.size {
+    if body.uses_dictionary and dictionary is some(given) {
       spec unnamed = output
       header.add_id(edit output, body_start, body.size(), given.id)
       proof format.naming_decodes(given.bytes, unnamed, output, input)
-      return size + header.id_size
+    } else {
+      proof format.unnamed_decodes(dictionaries.bytes_of(dictionary), output, input)
     }
+
+    return body_start + size_with_id(body)
   }
 
+  // `fits` makes the same test of a packed block, so it only lets a buffer get here if that holds
+  // the plain one.
   start = header.write_plain(edit output, input.size)
   output[start..start + input.size].copy_from(input)
   proof format.unnamed_decodes(dictionaries.bytes_of(dictionary), output, input)
@@ -174,11 +173,21 @@ fn fits(input: [u8], capacity: Size, dictionary: read Dictionary?) -> Bool {
   // No block is larger than the plain one.
   if capacity >= header.plain_size(input.size) + input.size { return true }
 
-  body_start = header.packed_size(input.size)
-  room = min(capacity, input.size - 1)
-  body_start <= room
-    and encoder.measure(input, room - body_start, dictionary) is some(body)
-    and (not body.uses_dictionary or body_start + header.id_size + body.size() <= room)
+  packed_room(input, capacity) is some(room)
+    and encoder.measure(input, room, dictionary) is some(body)
+    and size_with_id(body) <= room
+}
+
+// The room that a packed block has for its body and any id, or none if even its header is too
+// large. It has to fit in the buffer, and be smaller than the input.
+inline fn packed_room(input: [u8], capacity: Size) -> Size? {
+  Size.of(min(capacity, input.size - 1) - header.packed_size(input.size))
+}
+
+// Only a finished body shows whether its block needs an id. So the body is given all of the room,
+// and the block is only packed if the id fits there too, which keeps it inside even a small slot.
+inline fn size_with_id(body: Body) -> Int {
+  body.size() + if body.uses_dictionary { header.id_size } else { 0 }
 }
 
 // Writes the block's original bytes at the start of `output`, and returns how many there are. The
