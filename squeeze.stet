@@ -62,29 +62,14 @@ pub fn compress(input: [u8], edit output: [u8]) -> Size fails OutputTooSmall {
   claim if succeeds { outcome.is_in(output, input, none) }
 
   // The worst case is always enough, and is all that may be written.
-  claim if output.size >= input.size + 8 { succeeds }
-  claim if fails { output == old output }
-  claim if fails OutputTooSmall { needed } { needed == input.size + 8 }
-  claim if output.size >= input.size + 8 {
-    output[input.size + 8..] == (old output)[input.size + 8..]
-  }
+  spec worst = input.size + 8
+  claim if output.size >= worst { succeeds and output[worst..] == (old output)[worst..] }
+  claim if succeeds { result <= worst }
+  claim if fails OutputTooSmall { needed } { needed == worst and output == old output }
 
-  // By the format's rules, the block decodes to the input.
-  claim if succeeds { format.decoded(output[..result], []) == input }
-  claim if succeeds { dictionary_id(output) is none }
-
-  // The header gives the block's size and the input's, whatever follows it in the buffer.
+  // The block decodes to the input, and names no dictionary.
   claim if succeeds {
-    sizes(output) == Sizes { block: result, original: input.size }
-  }
-
-  // Either the block is smaller than the input, or it's the input itself behind a short header.
-  claim if succeeds {
-    result <= input.size + 8 and result <= max_compressed_size(input.size)
-  }
-
-  claim if succeeds and result >= input.size {
-    output[0] < 0x80 and output[result - input.size..result] == input
+    is_block_of(input, [], output, result) and dictionary_id(output) is none
   }
 
   write_block(input, edit output, none)
@@ -101,37 +86,167 @@ pub fn compress_with(input: [u8], edit output: [u8], dictionary: Dictionary) -> 
   claim if succeeds { outcome.is_in(output, input, dictionary) }
 
   // The worst case is always enough, and is all that may be written.
-  claim if output.size >= input.size + 8 { succeeds }
-  claim if fails { output == old output }
-  claim if fails OutputTooSmall { needed } { needed == input.size + 8 }
-  claim if output.size >= input.size + 8 {
-    output[input.size + 8..] == (old output)[input.size + 8..]
-  }
+  spec worst = input.size + 8
+  claim if output.size >= worst { succeeds and output[worst..] == (old output)[worst..] }
+  claim if succeeds { result <= worst }
+  claim if fails OutputTooSmall { needed } { needed == worst and output == old output }
 
-  // By the format's rules, the block decodes to the input.
-  claim if succeeds { format.decoded(output[..result], dictionary.bytes) == input }
-
-  // The block names this dictionary if it copies from it, and otherwise names none.
+  // The block decodes to the input. It names this dictionary if it copies from it, or else none.
+  claim if succeeds { is_block_of(input, dictionary.bytes, output, result) }
   claim if succeeds { suits(output, dictionary) }
   claim if succeeds and dictionary_id(output) is not none {
     format.decoded(output[..result], []) fails :copy_before_start
   }
 
-  // The header gives the block's size and the input's, whatever follows it in the buffer.
-  claim if succeeds {
-    sizes(output) == Sizes { block: result, original: input.size }
-  }
-
-  // Either the block is smaller than the input, or it's the input itself behind a short header.
-  claim if succeeds {
-    result <= input.size + 8 and result <= max_compressed_size(input.size)
-  }
-
-  claim if succeeds and result >= input.size {
-    output[0] < 0x80 and output[result - input.size..result] == input
-  }
-
   write_block(input, edit output, dictionary)
+}
+
+// Writes the block's original bytes at the start of `output`, and returns how many there are. The
+// rest of `output` is left alone.
+//
+// If the block is damaged, as much of `output` as the block says it needs may have been written.
+// If it names a dictionary, it needs `decompress_with`.
+pub fn decompress(block: [u8], edit output: [u8]) -> Size
+    fails Damaged | DictionaryNeeded | OutputTooSmall {
+  claim never allocates
+  claim terminates
+
+  // Other claims imply this, but a caller's build only uses a short one to drop a guard.
+  claim if succeeds { result <= output.size }
+
+  // It gives the bytes that the format says, and only refuses a block for the format's reason.
+  spec original = format.decoded(block, [])
+  claim if succeeds {
+    output[..result] == original and is_whole_block(block, result)
+  }
+
+  claim if fails Damaged(reason) { original fails reason }
+
+  // Once the header is sound, the dictionary is checked, and then the buffer's size.
+  claim if sizes(block) returns given and given.block == block.size {
+    (fails DictionaryNeeded { .. }) == (dictionary_id(block) is not none)
+      and (fails OutputTooSmall { .. })
+        == (dictionary_id(block) is none and output.size < given.original)
+  }
+
+  claim if fails DictionaryNeeded { id } {
+    sizes(block).block == block.size and dictionary_id(block) == id
+  }
+
+  claim if fails OutputTooSmall { needed } { is_whole_block(block, needed) }
+
+  // Nothing is written until those checks pass, and then nothing past the block's original size.
+  claim if sizes(block) returns given
+      and given.original <= output.size
+      and dictionary_id(block) is none {
+    output[given.original..] == (old output)[given.original..]
+  } else {
+    output == old output
+  }
+
+  read_block(block, edit output, none)
+}
+
+// Does the same, for a block that may name this dictionary. No other block can reach into it.
+pub fn decompress_with(block: [u8], edit output: [u8], dictionary: Dictionary) -> Size
+    fails Damaged | DictionaryNeeded | OutputTooSmall {
+  claim never allocates
+  claim terminates
+
+  // Other claims imply this, but a caller's build only uses a short one to drop a guard.
+  claim if succeeds { result <= output.size }
+
+  // It gives the bytes that the format says, and only refuses a block for the format's reason.
+  spec original = format.decoded(block, dictionary.bytes)
+  claim if succeeds {
+    output[..result] == original and is_whole_block(block, result)
+  }
+
+  claim if fails Damaged(reason) { original fails reason }
+
+  // Once the header is sound, the dictionary is checked, and then the buffer's size.
+  claim if sizes(block) returns given and given.block == block.size {
+    (fails DictionaryNeeded { .. }) == not suits(block, dictionary)
+      and (fails OutputTooSmall { .. })
+        == (suits(block, dictionary) and output.size < given.original)
+  }
+
+  claim if fails DictionaryNeeded { id } {
+    sizes(block).block == block.size and dictionary_id(block) == id
+  }
+
+  claim if fails OutputTooSmall { needed } { is_whole_block(block, needed) }
+
+  // Nothing is written until those checks pass, and then nothing past the block's original size.
+  claim if sizes(block) returns given
+      and given.original <= output.size
+      and suits(block, dictionary) {
+    output[given.original..] == (old output)[given.original..]
+  } else {
+    output == old output
+  }
+
+  read_block(block, edit output, dictionary)
+}
+
+pub data Sizes { block: Size, original: Size }
+
+// Returns the sizes of the block that these bytes start with, without decoding it. More may follow
+// it, so blocks can be stored end to end.
+//
+// A few hostile bytes can give any original size, so check it before you allocate that much.
+pub fn sizes(bytes: [u8]) -> Sizes fails Damaged {
+  claim never allocates
+  claim terminates
+  claim if succeeds { 1 <= result.block <= bytes.size }
+  claim if fails reason { format.layout(bytes) fails reason }
+  claim if succeeds {
+    format.layout(bytes) returns parts
+      and result.block == parts.block_size
+      and result.original == parts.original_size
+  }
+
+  parts = header.read(bytes)
+  Sizes { block: parts.block_size, original: parts.original_size }
+}
+
+// Returns the id of the dictionary that the first block in these bytes names, or none if it decodes
+// without one. Like `sizes`, it only reads the header, and more may follow the block.
+pub fn dictionary_id(bytes: [u8]) -> u32? fails Damaged {
+  claim never allocates
+  claim terminates
+  claim if fails reason { format.layout(bytes) fails reason }
+  claim if succeeds {
+    format.layout(bytes) returns parts and result == parts.dictionary_id
+  }
+
+  header.read(bytes).dictionary_id
+}
+
+// Whether the block names this dictionary, or none.
+pub spec fn suits(block: [u8], dictionary: Dictionary) -> Bool {
+  format.layout(block) returns parts
+    and (parts.dictionary_id is none or parts.dictionary_id == dictionary.id)
+}
+
+// Whether these bytes start with a block of this size, which decodes to the input and has both
+// sizes in its header. Either it's smaller than the input, or it's the input behind a header.
+spec fn is_block_of(input: [u8], dictionary: [u8], bytes: [u8], size: Int) -> Bool {
+  require bytes.size <= encoder.max_input_size
+
+  sizes(bytes) returns given
+    and given.block == size
+    and given.original == input.size
+    and format.decoded(bytes[..size], dictionary) returns original
+    and original == input
+    and (size < input.size or (bytes[0] < 0x80 and bytes[size - input.size..size] == input))
+}
+
+// Whether these bytes are one block and no more, and its header gives this original size.
+spec fn is_whole_block(bytes: [u8], original_size: Int) -> Bool {
+  require bytes.size <= encoder.max_input_size
+
+  sizes(bytes) returns given and given.block == bytes.size and given.original == original_size
 }
 
 inline fn write_block(input: [u8], edit output: [u8], dictionary: read Dictionary?) -> Size
@@ -190,126 +305,6 @@ inline fn size_with_id(body: Body) -> Int {
   body.size() + if body.uses_dictionary { header.id_size } else { 0 }
 }
 
-// Writes the block's original bytes at the start of `output`, and returns how many there are. The
-// rest of `output` is left alone.
-//
-// If the block is damaged, as much of `output` as the block says it needs may have been written.
-// If it names a dictionary, it needs `decompress_with`.
-pub fn decompress(block: [u8], edit output: [u8]) -> Size
-    fails Damaged | DictionaryNeeded | OutputTooSmall {
-  claim never allocates
-  claim terminates
-  claim if succeeds {
-    result <= output.size and output[result..] == (old output)[result..]
-  }
-
-  // It gives the bytes that the format says, and only refuses a block for the format's reason.
-  claim if succeeds { output[..result] == format.decoded(block, []) }
-  claim if fails Damaged(reason) { format.decoded(block, []) fails reason }
-  claim if format.decoded(block, []) returns original
-      and original.size <= output.size
-      and dictionary_id(block) is none {
-    succeeds
-  }
-
-  // The sizes in the header are those of the block and of the result.
-  claim if succeeds {
-    sizes(block) == Sizes { block: block.size, original: result }
-  }
-
-  // A block that names a dictionary is refused for that, and then nothing is written.
-  claim if sizes(block) returns given and given.block == block.size {
-    (fails DictionaryNeeded { .. }) == (dictionary_id(block) is not none)
-  }
-
-  claim if fails DictionaryNeeded { id } {
-    sizes(block).block == block.size and dictionary_id(block) == id and output == old output
-  }
-
-  // A buffer is only too small if the header says so, and then nothing is written to it.
-  claim if sizes(block) returns given
-      and given.block == block.size
-      and dictionary_id(block) is none {
-    (fails OutputTooSmall { .. }) == (output.size < given.original)
-  }
-
-  claim if fails OutputTooSmall { needed } {
-    sizes(block) == Sizes { block: block.size, original: needed } and output == old output
-  }
-
-  // Even a damaged block changes nothing past the original size that it gives, and one that gives
-  // none changes nothing at all.
-  claim if sizes(block) returns given and given.original <= output.size {
-    output[given.original..] == (old output)[given.original..]
-  }
-
-  claim if not (sizes(block) returns given and given.original <= output.size) {
-    output == old output
-  }
-
-  read_block(block, edit output, none)
-}
-
-// Does the same, for a block that may name this dictionary. No other block can reach into it.
-pub fn decompress_with(block: [u8], edit output: [u8], dictionary: Dictionary) -> Size
-    fails Damaged | DictionaryNeeded | OutputTooSmall {
-  claim never allocates
-  claim terminates
-  claim if succeeds {
-    result <= output.size and output[result..] == (old output)[result..]
-  }
-
-  // It gives the bytes that the format says, and only refuses a block for the format's reason.
-  claim if succeeds { output[..result] == format.decoded(block, dictionary.bytes) }
-  claim if fails Damaged(reason) { format.decoded(block, dictionary.bytes) fails reason }
-  claim if format.decoded(block, dictionary.bytes) returns original
-      and original.size <= output.size
-      and suits(block, dictionary) {
-    succeeds
-  }
-
-  // The sizes in the header are those of the block and of the result.
-  claim if succeeds {
-    sizes(block) == Sizes { block: block.size, original: result }
-  }
-
-  // A block that names another dictionary is refused for that, and then nothing is written.
-  claim if sizes(block) returns given and given.block == block.size {
-    (fails DictionaryNeeded { .. }) == not suits(block, dictionary)
-  }
-
-  claim if fails DictionaryNeeded { id } {
-    sizes(block).block == block.size and dictionary_id(block) == id and output == old output
-  }
-
-  // A buffer is only too small if the header says so, and then nothing is written to it.
-  claim if sizes(block) returns given and given.block == block.size and suits(block, dictionary) {
-    (fails OutputTooSmall { .. }) == (output.size < given.original)
-  }
-
-  claim if fails OutputTooSmall { needed } {
-    sizes(block) == Sizes { block: block.size, original: needed } and output == old output
-  }
-
-  // Even a damaged block changes nothing past the original size that it gives, and one that gives
-  // none changes nothing at all.
-  claim if sizes(block) returns given and given.original <= output.size {
-    output[given.original..] == (old output)[given.original..]
-  }
-
-  claim if not (sizes(block) returns given and given.original <= output.size) {
-    output == old output
-  }
-
-  read_block(block, edit output, dictionary)
-}
-
-// Whether the block names this dictionary, or none.
-pub spec fn suits(block: [u8], dictionary: Dictionary) -> Bool {
-  format.layout(block) returns parts
-    and (parts.dictionary_id is none or parts.dictionary_id == dictionary.id)
-}
-
 inline fn read_block(block: [u8], edit output: [u8], dictionary: read Dictionary?) -> Size
     fails Damaged | DictionaryNeeded | OutputTooSmall {
   parts = header.read(block)
@@ -332,38 +327,4 @@ inline fn read_block(block: [u8], edit output: [u8], dictionary: read Dictionary
     edit output[..size],
   )
   size
-}
-
-pub data Sizes { block: Size, original: Size }
-
-// Returns the sizes of the block that these bytes start with, without decoding it. More may follow
-// it, so blocks can be stored end to end.
-//
-// A few hostile bytes can give any original size, so check it before you allocate that much.
-pub fn sizes(bytes: [u8]) -> Sizes fails Damaged {
-  claim never allocates
-  claim terminates
-  claim if succeeds { 1 <= result.block <= bytes.size }
-  claim if fails reason { format.layout(bytes) fails reason }
-  claim if succeeds {
-    format.layout(bytes) returns parts
-      and result.block == parts.block_size
-      and result.original == parts.original_size
-  }
-
-  parts = header.read(bytes)
-  Sizes { block: parts.block_size, original: parts.original_size }
-}
-
-// Returns the id of the dictionary that the first block in these bytes names, or none if it decodes
-// without one. Like `sizes`, it only reads the header, and more may follow the block.
-pub fn dictionary_id(bytes: [u8]) -> u32? fails Damaged {
-  claim never allocates
-  claim terminates
-  claim if fails reason { format.layout(bytes) fails reason }
-  claim if succeeds {
-    format.layout(bytes) returns parts and result == parts.dictionary_id
-  }
-
-  header.read(bytes).dictionary_id
 }
