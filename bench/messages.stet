@@ -2,6 +2,7 @@
 
 import random
 import squeeze { Dictionary }
+import ./calls { compress, decompress }
 import ./samples
 import ./speed { best_speed }
 
@@ -32,21 +33,14 @@ fn report(title: Str, messages: [Text], dictionary: read Dictionary?) {
 
   compressing = best_speed(total, () => {
     for i, message in messages {
-      starts[i + 1] = starts[i] + match dictionary {
-        some(given) => squeeze.compress_with(message, edit blocks[starts[i]..], given)
-        none => squeeze.compress(message, edit blocks[starts[i]..])
-      }
+      starts[i + 1] = starts[i] + compress(message, edit blocks[starts[i]..], dictionary)
     }
   })
 
   decompressing = best_speed(total, () => {
     var at = 0
     for i in 0..messages.size {
-      block = blocks[starts[i]..starts[i + 1]]
-      at += match dictionary {
-        some(given) => squeeze.decompress_with(block, edit output[at..], given)
-        none => squeeze.decompress(block, edit output[at..])
-      }
+      at += decompress(blocks[starts[i]..starts[i + 1]], edit output[at..], dictionary)
     }
   })
 

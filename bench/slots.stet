@@ -3,6 +3,7 @@
 
 import random
 import squeeze { Dictionary }
+import ./calls { compress }
 import ./samples
 import ./speed { best_speed }
 
@@ -31,13 +32,13 @@ fn report(title: Str, inputs: [List<u8>], dictionary: read Dictionary?) {
   worst = inputs.map(input => squeeze.max_compressed_size(input.size))
   var buffer = List.filled(worst.max() else 0, u8(0))
   exact: List<Int> =
-    inputs.map(input => compress(input, edit buffer, dictionary) else panic("it has room"))
+    inputs.map(input => compress(input, edit buffer, dictionary) catch _ { panic("it has room") })
   var row = title.pad_end(32)
   for slots in [worst, exact, exact.map(size => size - 1)] {
     speed = best_speed(inputs.sum(input => input.size), () => {
       for i, input in inputs {
-        size = compress(input, edit buffer[..slots[i]], dictionary)
-        if (size is none) != (slots[i] < exact[i]) { panic("the wrong buffer was refused") }
+        size = compress(input, edit buffer[..slots[i]], dictionary) catch _ { 0 }
+        if (size == 0) != (slots[i] < exact[i]) { panic("the wrong buffer was refused") }
       }
     })
 
@@ -45,14 +46,4 @@ fn report(title: Str, inputs: [List<u8>], dictionary: read Dictionary?) {
   }
 
   Console.print(row)
-}
-
-// Returns none if the block doesn't fit.
-fn compress(input: [u8], edit output: [u8], dictionary: read Dictionary?) -> Size? {
-  some(match dictionary {
-    some(given) => squeeze.compress_with(input, edit output, given)
-    none => squeeze.compress(input, edit output)
-  }) catch _ {
-    none
-  }
 }

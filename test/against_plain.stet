@@ -4,7 +4,9 @@
 import crc
 import random
 import squeeze { Dictionary }
+import /bench/calls { compress, decompress }
 import /bench/samples
+import /tests/checks { check_slot }
 import /tests/plain
 
 const stale: u8 = 0xee
@@ -40,24 +42,6 @@ fn any_input(edit rng: random.Rng) -> List<u8> {
   }
 }
 
-fn compress(input: [u8], edit output: [u8], dictionary: read Dictionary?) -> Size {
-  given = dictionary else return squeeze.compress(input, edit output)
-  squeeze.compress_with(input, edit output, given)
-}
-
-// A buffer of this size has to get the block, or else be refused and left as it was.
-fn check_slot(input: [u8], slot_size: Size, dictionary: read Dictionary?, block: [u8]) {
-  var slot = List.filled(slot_size, stale)
-  size = compress(input, edit slot, dictionary) catch e {
-    if slot_size >= block.size { panic("a block that fits was refused") }
-    if e.needed != input.size + 8 { panic("a refusal didn't ask for the worst case") }
-    if slot.any(byte => byte != stale) { panic("a buffer that's too small was written") }
-    return
-  }
-
-  if slot[..size] != block { panic("the buffer's size changed the block") }
-}
-
 fn checked_block(input: [u8], dictionary: read Dictionary?, shared: plain.Shared) -> List<u8> {
   var block = List.filled(squeeze.max_compressed_size(input.size), stale)
   block.truncate(compress(input, edit block, dictionary))
@@ -71,11 +55,6 @@ fn checked_block(input: [u8], dictionary: read Dictionary?, shared: plain.Shared
   }
 
   block
-}
-
-fn decompress(block: [u8], edit output: [u8], dictionary: read Dictionary?) -> Size {
-  given = dictionary else return squeeze.decompress(block, edit output)
-  squeeze.decompress_with(block, edit output, given)
 }
 
 // Returns nothing if both versions refuse the block for the same reason.

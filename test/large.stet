@@ -1,44 +1,30 @@
 // Sends single blocks of 256 MiB through a built program.
 
 import random
-import squeeze { Dictionary, OutputTooSmall }
+import squeeze { Dictionary }
+import /bench/calls { compress, decompress }
+import /tests/checks { check_exact_fit }
 
 const size = 256 << 20
 
-// The block has to fit a buffer of just its size, and a byte less has to be refused and left alone.
-fn check_exact_fit(block: [u8], compress: fn(edit [u8]) -> Size fails OutputTooSmall) {
-  var slot = List.filled(block.size, u8(0xee))
-  written = compress(edit slot[1..]) catch _ { 0 }
-  if written > 0 or slot.any(byte => byte != 0xee) {
-    panic("a buffer that's too small was written")
-  }
-
-  if compress(edit slot) != block.size or slot != block { panic("an exact fit got another block") }
-}
-
-fn check_round_trip(name: Str, input: [u8], largest_block: Int) {
+// Each dictionary here is the input's first bytes, so the block has to name it.
+fn check_round_trip(
+  name: Str,
+  input: [u8],
+  largest_block: Int,
+  dictionary: read Dictionary? = none,
+) {
   var block = List.filled(squeeze.max_compressed_size(input.size), u8(0))
   var output = List.filled(input.size, u8(0xee))
-  block.truncate(squeeze.compress(input, edit block))
+  block.truncate(compress(input, edit block, dictionary))
   Console.print("{name}: {input.size} bytes became {block.size}")
   if block.size > largest_block { panic("the block is too large") }
-  check_exact_fit(block, slot => squeeze.compress(input, edit slot))
-  if squeeze.decompress(block, edit output) != input.size or output != input {
-    panic("the block didn't decode to its input")
+  check_exact_fit(input, dictionary, block)
+  if squeeze.dictionary_id(block) != dictionary?.id {
+    panic("the block names the wrong dictionary")
   }
-}
 
-// The input's first bytes are the dictionary, so the block has to name it.
-fn check_with_dictionary(name: Str, input: [u8], largest_block: Int) {
-  dictionary = Dictionary(input[..1 << 16])
-  var block = List.filled(squeeze.max_compressed_size(input.size), u8(0))
-  var output = List.filled(input.size, u8(0xee))
-  block.truncate(squeeze.compress_with(input, edit block, dictionary))
-  Console.print("{name}, with a dictionary: {input.size} bytes became {block.size}")
-  if block.size > largest_block { panic("the block is too large") }
-  check_exact_fit(block, slot => squeeze.compress_with(input, edit slot, dictionary))
-  if squeeze.dictionary_id(block) != dictionary.id { panic("the block doesn't name it") }
-  if squeeze.decompress_with(block, edit output, dictionary) != input.size or output != input {
+  if decompress(block, edit output, dictionary) != input.size or output != input {
     panic("the block didn't decode to its input")
   }
 }
@@ -61,8 +47,14 @@ fn main() {
   check_round_trip("zeros", List.filled(size, u8(0)), 21)
   mixed = mixture(edit rng)
   check_round_trip("mixture", mixed, size / 2)
-  check_with_dictionary("mixture", mixed, size / 2)
-  check_with_dictionary("one copy", rng.bytes(1 << 16).repeat(size >> 16), 24)
+  check_round_trip("mixture, with a dictionary", mixed, size / 2, Dictionary(mixed[..1 << 16]))
+  pattern = rng.bytes(1 << 16)
+  check_round_trip(
+    "one copy, with a dictionary",
+    pattern.repeat(size >> 16),
+    24,
+    Dictionary(pattern),
+  )
   if Dictionary(mixed).id != Dictionary(mixed.last_items(1 << 16)).id {
     panic("more than the last 65,536 bytes of a dictionary counted")
   }

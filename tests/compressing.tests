@@ -2,22 +2,41 @@
 
 import random
 import squeeze { Dictionary, OutputTooSmall }
-import ./helpers { compressed, decompressed, expect_exact_fit, from_hex, noise }
+import ./checks { check_exact_fit }
+import ./helpers { compressed, decompressed, from_hex, noise }
 import ./model { Step, packed_block }
 import ./plain
 import /bench/samples
 
 fn is_plain(block: [u8]) -> Bool { block[0] < 0x80 }
 
+// A dictionary, as the package and the plain version prepare it.
+data Both { fast: Dictionary, slow: plain.Shared }
+
+fn Both.new(bytes: [u8]) -> Both {
+  Both { fast: Dictionary(bytes), slow: plain.Shared.new(bytes) }
+}
+
 // Expects all that holds of any input's block, and returns the block.
-fn checked_block(input: [u8]) -> List<u8> {
-  block = compressed(input)
-  expect block == plain.compress(input)
-  expect_exact_fit(input, block)
+fn checked_block(input: [u8], both: read Both? = none) -> List<u8> {
+  dictionary = both?.fast
+  block = compressed(input, dictionary)
+  expect block == plain.compress(input, both?.slow else plain.Shared {})
+  check_exact_fit(input, dictionary, block)
   expect block.size <= input.size + 8
   expect if is_plain(block) { block.ends_with(input) } else { block.size < input.size }
-  expect decompressed(block, input.size) == input
-  expect model.decode(block, input.size) == some(input.list())
+  expect decompressed(block, input.size, dictionary) == input
+  expect model.decode(block, input.size, dictionary?.bytes) == some(input.list())
+  if squeeze.dictionary_id(block) is some(id) {
+    // It does copy from the dictionary, since the same records are refused with no id.
+    expect dictionary?.id == id
+    id_at = 1 + 3 * Int(block[0] % 8)
+    unnamed = concat([[block[0] - 0x40], block[1..id_at], block[id_at + 4..]])
+    expect decompressed(unnamed, input.size) fails squeeze.Damaged.copy_before_start
+  } else {
+    expect decompressed(block, input.size) == input
+  }
+
   block
 }
 
@@ -173,42 +192,13 @@ test "a repeated pattern of any length is found after a long stretch of noise" {
   expect compressed(before + pattern.repeat(8)).size - before.size < 2 * pattern.size + 2500
 }
 
-// A dictionary, as the package and the plain version prepare it.
-data Both { fast: Dictionary, slow: plain.Shared }
-
-fn Both.new(bytes: [u8]) -> Both {
-  Both { fast: Dictionary(bytes), slow: plain.Shared.new(bytes) }
-}
-
-// Expects all that holds of any input's block with this dictionary, and returns the block.
-fn Both.checked_block(self, input: [u8]) -> List<u8> {
-  block = compressed(input, @fast)
-  expect block == plain.compress(input, @slow)
-  expect_exact_fit(input, block, @fast)
-  expect block.size <= input.size + 8
-  expect if is_plain(block) { block.ends_with(input) } else { block.size < input.size }
-  expect decompressed(block, input.size, @fast) == input
-  expect model.decode(block, input.size, @fast.bytes) == some(input.list())
-  if squeeze.dictionary_id(block) is some(id) {
-    // It does copy from the dictionary, since the same records are refused with no id.
-    expect id == @fast.id
-    id_at = 1 + 3 * Int(block[0] % 8)
-    unnamed = concat([[block[0] - 0x40], block[1..id_at], block[id_at + 4..]])
-    expect decompressed(unnamed, input.size) fails squeeze.Damaged.copy_before_start
-  } else {
-    expect decompressed(block, input.size) == input
-  }
-
-  block
-}
-
 test "a thousand small messages only shrink with a dictionary" {
   shipments = Both(samples.early_shipments())
   messages = List.filled_by(1000, i => samples.shipment(1000 + i))
   expect messages.sum(message => message.size) == 127_571
   expect messages.sum(message => compressed(message).size) == 129_571
 
-  blocks = messages.map(message => shipments.checked_block(message))
+  blocks = messages.map(message => checked_block(message, shipments))
   expect blocks.sum(block => block.size) <= 32_000
   expect blocks.all(block => squeeze.dictionary_id(block) == 0x4509_6bb7)
 
@@ -218,27 +208,27 @@ test "a thousand small messages only shrink with a dictionary" {
 
 test "a block that doesn't copy from the dictionary doesn't name it" {
   shipments = Both(samples.early_shipments())
-  expect shipments.checked_block("") == [0]
-  expect shipments.checked_block(noise(1000)) == concat([[u8(2), 0xe8, 3], noise(1000)])
+  expect checked_block("", shipments) == [0]
+  expect checked_block(noise(1000), shipments) == concat([[u8(2), 0xe8, 3], noise(1000)])
 
-  zeros = shipments.checked_block(List.filled(1000, u8(0)))
+  zeros = checked_block(List.filled(1000, u8(0)), shipments)
   expect not is_plain(zeros) and squeeze.dictionary_id(zeros) is none
 
   // This saves one byte, so it would be plain if room were kept for an id.
-  expect shipments.checked_block("abcdeabcdeabc").size == 12
+  expect checked_block("abcdeabcdeabc", shipments).size == 12
 }
 
 test "a block that names a dictionary is packed only if that saves a byte, counting the id" {
   // Packed, these take a header of four bytes, the id and a record.
   letters = Both("abcdefghijklmnop")
-  expect letters.checked_block("abcdefghijkl").size == 11
-  expect is_plain(letters.checked_block("abcdefghijk"))
+  expect checked_block("abcdefghijkl", letters).size == 11
+  expect is_plain(checked_block("abcdefghijk", letters))
 }
 
 test "a repeat runs on from the dictionary's end into the input" {
   bytes = noise(65_536)
   full = Both(bytes)
-  block = full.checked_block(bytes.last_items(1000).repeat(200))
+  block = checked_block(bytes.last_items(1000).repeat(200), full)
   expect block == packed_block(
     200_000,
     [Step { run: [], size: 200_000, distance: 1000 }],
@@ -252,7 +242,7 @@ test "a repeat is found up to 65,536 bytes back in a dictionary, and no further"
   (phrase, distance) = (noise(60), each(65_535, 65_536, 65_537))
   lead = List.filled(each(20, 65_400), u8(1))
   dictionary = Both(phrase + List.filled(distance - phrase.size - lead.size, u8(0)))
-  expect dictionary.checked_block(lead + phrase).contains(phrase) == (distance > 65_536)
+  expect checked_block(lead + phrase, dictionary).contains(phrase) == (distance > 65_536)
 }
 
 test "one byte before a copy of a full dictionary puts all of it out of reach" {
@@ -264,17 +254,17 @@ test "one byte before a copy of a full dictionary puts all of it out of reach" {
 
   full = Both(bytes)
   expect bytes.starts_with(from_hex("83 2c 4f 88")) and full.fast.id == 0xddad_349f
-  expect full.checked_block(bytes)
+  expect checked_block(bytes, full)
     == from_hex("c3 00 00 01 03 00 00 01 00 00 9f 34 ad dd ed ff 03 f0 ff ff")
 
-  shifted = full.checked_block(concat(["x", bytes]))
+  shifted = checked_block(concat(["x", bytes]), full)
   expect shifted.size == 65_541 and shifted.starts_with(from_hex("03 01 00 01"))
 }
 
 test "a longer dictionary gives the same blocks as its last 65,536 bytes" {
   bytes = noise(70_000)
   input = concat([bytes[4464..4600], bytes[100..200], bytes[69_900..]])
-  block = Both(bytes).checked_block(input)
+  block = checked_block(input, Both(bytes))
   expect block == compressed(input, Dictionary(bytes[70_000 - 65_536..]))
   expect block.size < 200 and block.contains(bytes[100..200])
 }
@@ -290,14 +280,14 @@ test "any mix of noise, runs and repeats, cut into a dictionary and an input" (
 ) {
   bytes = joined(pieces)
   size = Int(cut) % (bytes.size + 1)
-  _ = Both(bytes[..size]).checked_block(bytes[size..])
+  _ = checked_block(bytes[size..], Both(bytes[..size]))
 }
 
 test "every short dictionary and input of a repeated pattern" {
   text = noise(each(1, 5, 8, 33)).repeat(100)
   for cut in [1, 7, 8, 9, 15, 16, 40, 45] {
     dictionary = Both(text[..cut])
-    for size in 0..=50 { _ = dictionary.checked_block(text[cut..cut + size]) }
+    for size in 0..=50 { _ = checked_block(text[cut..cut + size], dictionary) }
   }
 }
 

@@ -4,6 +4,7 @@ import squeeze { Damaged, Dictionary, Sizes }
 import ./helpers { decompressed, from_hex, noise }
 import ./model { Step, packed_block }
 import ./plain
+import /bench/calls
 
 // Expects the decoder to refuse what the model refuses, and otherwise to give the model's bytes.
 // Its reason for refusing has to be the plain version's.
@@ -22,7 +23,7 @@ fn expect_as_modeled(block: [u8], room: Size, dictionary: read Dictionary? = non
 fn expect_rest_untouched(block: [u8], room: Size, dictionary: read Dictionary? = none) {
   before = noise(room, seed: 9)
   var output = copy before
-  _ = helpers.decompress(block, edit output, dictionary) catch _ {}
+  _ = calls.decompress(block, edit output, dictionary) catch _ {}
   original = squeeze.sizes(block).original catch _ { 0 }
   writable = if original <= room { original } else { 0 }
   expect output[writable..] == before[writable..]

@@ -1,19 +1,14 @@
 // Checks what a refusal says to someone who only has its text, as in a log.
 
 import squeeze { Damaged, Dictionary }
-import ./helpers { compress, compressed, decompress, noise, shipments }
+import ./checks { written_by }
+import ./helpers { compressed, shipments }
+import /bench/calls { compress, decompress }
 import /bench/samples
 
-// The text that the call fails with in a buffer of this size, or none if it succeeds. Also expects
-// a failure to leave the buffer as it was.
+// The text that the call fails with in a buffer of this size, or none if it succeeds.
 fn refusal<E: Shown>(room: Size, call: fn(edit [u8]) -> Size fails E) -> Text? {
-  before = noise(room, seed: 9)
-  var output = copy before
-  _ = call(edit output) catch e {
-    expect output == before
-    return "{e}"
-  }
-
+  _ = written_by(room, call) catch e { return "{e}" }
   none
 }
 

@@ -3,7 +3,8 @@
 import codec
 import random
 import squeeze { Damaged, Dictionary, OutputTooSmall, Sizes }
-import ./helpers { compressed, decompressed, expect_exact_fit, from_hex, in_slot, noise, shipments }
+import ./checks { check_exact_fit, check_slot, in_slot }
+import ./helpers { compressed, decompressed, from_hex, noise, shipments }
 import /bench/samples
 
 test "a tiny plain block fits exactly, and no block fits in no bytes" {
@@ -70,17 +71,12 @@ test "a block of over 64 KiB fits exactly" {
   block = in_slot(batch, 100_055)
   expect batch.size == 1_277_301 and block.size == 100_055
   expect decompressed(block, batch.size) == batch.bytes
-  expect_exact_fit(batch, block)
+  check_exact_fit(batch, none, block)
 }
 
 fn check_every_size(input: [u8], dictionary: read Dictionary?) {
   block = compressed(input, dictionary)
-  for size in 0..block.size {
-    expect in_slot(input, size, dictionary) fails OutputTooSmall { needed }
-      and needed == input.size + 8
-  }
-
-  for size in block.size..=input.size + 9 { expect in_slot(input, size, dictionary) == block }
+  for size in 0..=input.size + 9 { check_slot(input, size, dictionary, block) }
 }
 
 test "every size of buffer gets the same block, or is refused and left as it was" {

@@ -1,0 +1,47 @@
+// Checks of the caller's buffer. The scripts in test/ use them too, so they panic where a test
+// would `expect`.
+
+import random
+import squeeze { Dictionary }
+import /bench/calls
+
+// Makes the call on a used buffer of this size, and returns the result's bytes. If it's refused,
+// the buffer has to be left as it was.
+pub fn written_by<E>(room: Size, call: fn(edit [u8]) -> Size fails E) -> List<u8> fails E {
+  var rng = random.new(9)
+  before = rng.bytes(room)
+  var buffer = copy before
+  size = call(edit buffer) catch e {
+    if buffer != before {
+      panic("a buffer of {room} bytes was written, and then refused")
+    }
+
+    fail e
+  }
+
+  buffer.truncate(size)
+  buffer
+}
+
+// Compresses into a used buffer of this size.
+pub fn in_slot(input: [u8], slot_size: Size, dictionary: read Dictionary? = none) -> List<u8> {
+  written_by(slot_size, slot => calls.compress(input, edit slot, dictionary))
+}
+
+// A buffer of this size has to get the input's block if it holds it. Otherwise it has to be
+// refused, with the worst case as the size that's enough.
+pub fn check_slot(input: [u8], slot_size: Size, dictionary: read Dictionary?, block: [u8]) {
+  written = in_slot(input, slot_size, dictionary) catch e {
+    if slot_size >= block.size { panic("a block that fits in {slot_size} bytes was refused") }
+    if e.needed != input.size + 8 { panic("a refusal didn't give the worst case") }
+    return
+  }
+
+  if written != block { panic("a buffer of {slot_size} bytes got another block") }
+}
+
+// The block has to fit a buffer of just its size, and not one of a byte less.
+pub fn check_exact_fit(input: [u8], dictionary: read Dictionary?, block: [u8]) {
+  check_slot(input, block.size, dictionary, block)
+  check_slot(input, block.size - 1, dictionary, block)
+}
