@@ -7,7 +7,7 @@ import /bench/calls
 
 // Makes the call on a used buffer of this size, and returns the result's bytes. If it's refused,
 // the buffer has to be left as it was.
-pub fn written_by<E>(room: Size, call: fn(edit [u8]) -> Size fails E) -> List<u8> fails E {
+fn written_by<E>(room: Size, call: fn(edit [u8]) -> Size fails E) -> List<u8> fails E {
   var rng = random.new(9)
   before = rng.bytes(room)
   var buffer = copy before
@@ -26,6 +26,11 @@ pub fn written_by<E>(room: Size, call: fn(edit [u8]) -> Size fails E) -> List<u8
 // Compresses into a used buffer of this size.
 pub fn in_slot(input: [u8], slot_size: Size, dictionary: read Dictionary? = none) -> List<u8> {
   written_by(slot_size, slot => calls.compress(input, edit slot, dictionary))
+}
+
+// Decompresses into one. Don't give it a damaged record, since that refusal may follow some writes.
+pub fn in_output(block: [u8], room: Size, dictionary: read Dictionary? = none) -> List<u8> {
+  written_by(room, output => calls.decompress(block, edit output, dictionary))
 }
 
 // A buffer of this size has to get the input's block if it holds it. Otherwise it has to be

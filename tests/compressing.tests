@@ -1,7 +1,8 @@
-// Checks the compressor's blocks against the plain version's, the decoder and the model.
+// Checks which block an input gets, with a dictionary or without. Each block is compared with the
+// plain version's, and read back by both the decoder and the model.
 
 import random
-import squeeze { Dictionary, OutputTooSmall }
+import squeeze { Dictionary }
 import ./checks { check_exact_fit }
 import ./helpers { compressed, decompressed, from_hex, noise }
 import ./model { Step, packed_block }
@@ -192,6 +193,11 @@ test "a repeated pattern of any length is found after a long stretch of noise" {
   expect compressed(before + pattern.repeat(8)).size - before.size < 2 * pattern.size + 2500
 }
 
+test "a right guess at a secret makes its block smaller" {
+  expect compressed("session=7391046285&note=session=7391&end=of-message").size == 47
+  expect compressed("session=7391046285&note=session=7392&end=of-message").size == 48
+}
+
 test "a thousand small messages only shrink with a dictionary" {
   shipments = Both(samples.early_shipments())
   messages = List.filled_by(1000, i => samples.shipment(1000 + i))
@@ -289,14 +295,4 @@ test "every short dictionary and input of a repeated pattern" {
     dictionary = Both(text[..cut])
     for size in 0..=50 { _ = checked_block(text[cut..cut + size], dictionary) }
   }
-}
-
-test "a buffer has to hold the block with a dictionary too, counting the id" {
-  var short = [u8(7); 10]
-  expect squeeze.compress_with(
-    "abcdefghabcdefgh",
-    edit short,
-    Dictionary("abcdefgh"),
-  ) fails OutputTooSmall { needed: 24 }
-  expect short == [u8(7); 10]
 }

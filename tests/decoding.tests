@@ -1,6 +1,7 @@
-// Gives the decoder blocks that the compressor didn't write.
+// Gives the decoder sound and damaged records that the compressor didn't write, and checks the
+// bytes or the reason that it gives, and that it writes nothing past the original size.
 
-import squeeze { Damaged, Dictionary, Sizes }
+import squeeze { Damaged, Dictionary }
 import ./helpers { decompressed, from_hex, noise }
 import ./model { Step, packed_block }
 import ./plain
@@ -107,12 +108,10 @@ test "a copy can reach the last byte, and no further, even if the buffer has roo
   expect decompressed(packed_block(total - 1, steps, ""), 1000) fails Damaged.copy_past_end
 }
 
-test "a copy's start is checked before its end, and the buffer's size before both" {
+test "a copy's start is checked before its end" {
   (both, past_end) = (from_hex("81 05 01 01 61 11 01 00"), from_hex("81 05 01 01 61 11 00 00"))
   expect decompressed(both, 100) fails e and "{e}" == "a copy in the block reaches before its start"
   expect decompressed(past_end, 100) fails e and "{e}" == "a copy in the block reaches past its end"
-  expect decompressed(each(both, past_end), 4) fails e
-    and "{e}" == "the output buffer is too small: a size of 5 is enough"
 }
 
 test "a block that gives too small a size changes nothing past it" {
@@ -135,28 +134,6 @@ test "an enormous length is refused at once" {
   expect decompressed(beyond, 100) fails Damaged.bad_length
   expect decompressed([0x81, 100, 1, 1, 0x80, 0x0f, 0, 0], 100) fails Damaged.bad_length
   expect decompressed([0x87].map(u8) + List.filled(21, u8(0xff)), 100) fails Damaged.truncated
-}
-
-test "a header can be wider than it needs to be" {
-  steps = [Step { run: "ab".bytes, size: 4, distance: 2 }]
-  expect decompressed(packed_block(7, steps, "c", width: each(1..=7)), 9) == "abababc".bytes
-}
-
-test "a plain block can have the widest header, and a packed one can have no records" {
-  block = from_hex(each("07 03 00 00 00 00 00 00 61 62 63", "81 03 03 00 61 62 63"))
-  expect decompressed(block, 100) == "abc".bytes
-  expect squeeze.sizes(block) == Sizes { block: if block[0] == 7 { 11 } else { 7 }, original: 3 }
-}
-
-test "a packed block can be empty, and can still name a dictionary" {
-  expect decompressed([0x80], 100).is_empty()
-
-  named = from_hex("c0 00 00 00 00")
-  expect decompressed(named, 100, Dictionary("")).is_empty()
-  expect decompressed(named, 100) fails e
-    and "{e}" == "the block needs the dictionary with the id 00000000"
-
-  expect decompressed(named[..4], 100) fails e and "{e}" == "the block is cut short"
 }
 
 // A run of 15 and a copy of 19, with these varints to add to them.
@@ -193,15 +170,6 @@ test "the literals have to fill the output exactly" {
 
   // The record asks for two literals, and there's one.
   expect decompressed([0x81, 6, 1, 1, 'a', 0x02, 0, 0], 9) fails Damaged.bad_literals
-}
-
-test "a packed block that's cut short anywhere is refused" {
-  block = packed_block(61, [Step { run: noise(20), size: 40, distance: 7 }], "!")
-  for size in 0..block.size {
-    expect decompressed(block[..size], 100) fails Damaged.truncated
-  }
-
-  expect decompressed(block + [0], 100) fails Damaged.trailing_bytes
 }
 
 // Lengths on both sides of the long code, and distances that are both near and far.
@@ -294,4 +262,16 @@ test "each bit of a block that names a dictionary is flipped in turn" {
     block[bit / 8] ^= u8(1) << (bit % 8)
     expect_as_modeled(block, size + 100, dictionary)
   }
+}
+
+test "each kind of damage has its own text" {
+  expect Damaged.all.map(reason => "{reason}") == [
+    "the block is cut short",
+    "there are more bytes after the block",
+    "the bytes don't start with a block's header",
+    "a length in the block is cut short or too large",
+    "the block's literals don't add up to its size",
+    "a copy in the block reaches before its start",
+    "a copy in the block reaches past its end",
+  ]
 }

@@ -3,6 +3,7 @@
 import codec
 import random
 import squeeze { Dictionary }
+import ./model { Step, packed_block }
 import /bench/calls
 import /bench/samples
 
@@ -25,6 +26,11 @@ pub fn decompressed(block: [u8], room: Size, dictionary: read Dictionary? = none
   expect output[size..].all(byte => byte == stale)
   output.truncate(size)
   output
+}
+
+// A block that names `abcdefgh`, and has no literals and one copy of 10 bytes.
+pub fn one_copy(distance: Int, original_size: Int = 10) -> List<u8> {
+  packed_block(original_size, [Step { run: [], size: 10, distance }], "", width: 1, id: 0xaeef_2a50)
 }
 
 // Reads bytes as FORMAT.md writes them, with a space between each two.

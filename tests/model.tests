@@ -1,5 +1,9 @@
 // A slow, plain reader and writer of blocks. They're written from FORMAT.md, and share no code with
 // the package, so that a slip in the package can't be in them too.
+//
+// This decoder says whether a block is sound and what it holds, which is all that FORMAT.md does.
+// The one in plain.stet also says why a block is refused, and so has to follow the package's order
+// of checks. Keep both, since only this one is free of the package's choices.
 
 import crc
 

@@ -1,5 +1,8 @@
 // Both directions, written plainly and a byte at a time. The package has to write the same blocks
 // as this does, and to refuse a damaged one for the same reason. They share no code.
+//
+// model.tests has a decoder too, but that only knows FORMAT.md, and can't say why a block is
+// refused. Nor can a script in test/ import it.
 
 import crc
 import leb128

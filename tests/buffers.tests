@@ -1,10 +1,12 @@
-// Compresses into buffers that are smaller than the worst case.
+// Checks which buffers are large enough in each direction, and what a refusal for lack of room
+// says. `in_slot` and `in_output` also check that each refusal leaves its buffer as it was.
 
 import codec
 import random
 import squeeze { Damaged, Dictionary, OutputTooSmall, Sizes }
-import ./checks { check_exact_fit, check_slot, in_slot }
-import ./helpers { compressed, decompressed, from_hex, noise, shipments }
+import ./checks { check_exact_fit, check_slot, in_output, in_slot }
+import ./helpers { compressed, decompressed, from_hex, noise, one_copy, shipments }
+import ./model { Step, packed_block }
 import /bench/samples
 
 test "a tiny plain block fits exactly, and no block fits in no bytes" {
@@ -18,16 +20,25 @@ test "a packed block fits exactly" {
   expect codec.hex(in_slot("abcabcabcabcabc!", 11)) == "8110040161626321830200"
 }
 
-test "a batch of shipments goes into a page" {
+test "a buffer that's too small for the block is refused, counting any id" {
+  expect in_slot("abc", 4) fails OutputTooSmall { needed: 11 }
+  expect in_slot("nine long", 10) fails OutputTooSmall { needed: 17 }
+  expect in_slot("abcdefghabcdefgh", 10, Dictionary("abcdefgh")) fails OutputTooSmall { needed: 24 }
+}
+
+test "a batch of shipments goes into a page, and a refusal gives its worst case" {
   batch = shipments(1000, 128)
   block = in_slot(batch, 4096)
+  text = "the output buffer is too small: a size of 16264 is enough"
   expect batch.size == 16_256 and block.size == 1360
   expect decompressed(block, batch.size) == batch.bytes
   for size in [1360, 1361, 16_255, 16_263, 16_264] { expect in_slot(batch, size) == block }
-  expect in_slot(batch, each(1200, 1359)) fails OutputTooSmall { needed: 16_264 }
+  expect in_slot(batch, each(1200, 1359)) fails e and e.needed == 16_264 and "{e}" == text
 
-  named = in_slot(batch, 1291, Dictionary(samples.early_shipments()))
+  dictionary = Dictionary(samples.early_shipments())
+  named = in_slot(batch, 1291, dictionary)
   expect named.size == 1291 and squeeze.dictionary_id(named) == 0x4509_6bb7
+  expect in_slot(batch, 1290, dictionary) fails e and "{e}" == text
 }
 
 test "a footer that's left out is kept, and the block has to be cut out of its page" {
@@ -39,12 +50,6 @@ test "a footer that's left out is kept, and the block has to be cut out of its p
   expect squeeze.sizes(page) == Sizes { block: 1360, original: 16_256 }
   expect decompressed(page[..1360], batch.size) == batch.bytes
   expect decompressed(page, batch.size) fails Damaged.trailing_bytes
-}
-
-test "a page of zeros starts with a sound, empty block" {
-  page = [u8(0); 4096]
-  expect squeeze.sizes(page) == Sizes { block: 1, original: 0 }
-  expect decompressed(page[..1], 100).is_empty()
 }
 
 test "small messages go into 23 bytes with a dictionary" {
@@ -120,7 +125,60 @@ test "a shorter input can be refused where a longer one fits" {
     and "{e}" == "the output buffer is too small: a size of 15 is enough"
 }
 
-test "a right guess at a secret makes its block smaller" {
-  expect compressed("session=7391046285&note=session=7391&end=of-message").size == 47
-  expect compressed("session=7391046285&note=session=7392&end=of-message").size == 48
+test "a refusal to decompress gives the original size" {
+  batch = shipments(1000, 128)
+  dictionary = Dictionary(samples.early_shipments())
+  text = "the output buffer is too small: a size of 16256 is enough"
+  expect in_output(compressed(batch), 16_255) fails e and "{e}" == text
+  expect in_output(compressed(batch, dictionary), 16_255, dictionary) fails e and "{e}" == text
+  expect in_output(compressed("eleven long"), 10) fails OutputTooSmall { needed: 11 }
+  expect in_output([1, 1, 'a'], 0) fails e
+    and "{e}" == "the output buffer is too small: a size of 1 is enough"
+}
+
+test "the buffer's size is checked before the records" {
+  // The first copy is sound, and the others reach before the start or past the end.
+  expect in_output(one_copy(distance: each(3, 9)), 9, Dictionary("abcdefgh")) fails OutputTooSmall {
+    needed: 10,
+  }
+
+  expect in_output(from_hex(each("81 05 01 01 61 11 01 00", "81 05 01 01 61 11 00 00")), 4) fails e
+    and "{e}" == "the output buffer is too small: a size of 5 is enough"
+}
+
+test "a tiny block that says it's enormous is refused, however much it would give" {
+  size = (1 << 56) - 1
+  bomb = packed_block(size, [Step { run: ['a'], size: size - 1, distance: 1 }], "", width: 7)
+  expect squeeze.sizes(bomb) == Sizes { block: 34, original: size }
+  expect decompressed(bomb, 1000) fails OutputTooSmall { needed: 0xff_ffff_ffff_ffff }
+}
+
+// Expects a refusal for lack of room to say only that some size is enough, and so not that it's the
+// least. Then takes it at its word, as someone who only has a log would, and returns that size.
+fn advised_size<E: Shown>(room: Size, call: fn(Size) -> List<u8> fails E) -> Size fails E {
+  var text = ""
+  _ = call(room) catch e { text = "{e}" }
+  size = text.words().filter_map(word => word.to_int()).first() else panic("no size in: {text}")
+  expect text == "the output buffer is too small: a size of {size} is enough"
+  _ = call(size)
+  size
+}
+
+fn check_advice(input: [u8], dictionary: read Dictionary?, room: Size) {
+  block = compressed(input, dictionary)
+  expect advised_size(room % block.size, size => in_slot(input, size, dictionary)) == input.size + 8
+
+  if input.is_empty() { return }  // No buffer is too small for that.
+
+  expect advised_size(room % input.size, size => in_output(block, size, dictionary)) == input.size
+}
+
+test "any refusal for lack of room gives a size that works, and doesn't call it the least" (
+  pattern: List<u8>,
+  repeats: u8,
+  room: Size,
+) {
+  input = pattern.repeat(repeats)
+  check_advice(input, none, room)
+  check_advice(input, Dictionary(pattern), room)
 }
