@@ -177,7 +177,7 @@ These hold of the tuned code, for every input, block and dictionary, and whateve
 - **What `output` held before never shows in the bytes that `decompress` gives,** and has no effect on whether a block is refused.
 - **A block is at most 8 bytes larger than its input.** If it isn't smaller, it's marked as plain and ends with the input itself.
 - **A buffer that's too small isn't written.** `needed` is the worst case when you compress, and the block's original size when you decompress.
-- **`compress` changes nothing past the worst case.** Nothing is promised of the bytes between the block and there.
+- **`compress` changes nothing past the worst case.** Up to there, the bytes after the block may change.
 - **`decompress` changes nothing past the original size that the block gives,** even if the block is damaged. If `sizes` refuses the block, nothing is written.
 - **Blocks can be stored end to end.** Whatever follows a block, `sizes` gives the size that `compress` returned for it, and the size that `decompress` returns, and `dictionary_id` gives the id that it names. `decompress` refuses any bytes after a block.
 - **No input, block or dictionary can make a call panic,** loop forever, or read or write outside the buffers that it's given.
