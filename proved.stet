@@ -178,12 +178,6 @@ pub proof fn stray_copy_is_refused(
   if format.after_records(dictionary, literals, earlier, original_size) returns done
       and appears_at(literals, written, done.used) {
     format.length_reads_back(literals, done.used, run.size)
-    format.length_reads_back(
-      literals,
-      done.used + format.varint_of(run.size).size + run.size,
-      copy_size - 4,
-    )
-    prove records[later.size..][3..] == earlier
     format.first_refusal_counts(dictionary, literals, records, later.size, original_size)
   }
 }

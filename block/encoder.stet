@@ -74,10 +74,9 @@ inline fn write_repeats<bits>(
   loop {
     spec later = chosen_from<bits>(input, dictionary, table, cursor.run_start, cursor.at)
 
-    invariant cursor.run_start <= input.size, has_passed(table, cursor.at)
+    // What's been written is the start of the chosen body, and decodes to the input so far.
     invariant whole.add_up(later, body.size, gap, cursor.uses_dictionary)
-    invariant whole.are_begun_in(body, gap, later)
-    invariant is_written(input, dictionary, cursor, body, gap)
+    invariant whole.are_begun_in(body, gap, later), is_written(input, dictionary, cursor, body, gap)
 
     repeat = next_repeat<bits>(input, dictionary, edit table, cursor, is_near) else break
     proof repeat_follows(input, dictionary, cursor, body, gap, repeat)
@@ -109,7 +108,6 @@ simd fn measure_repeats<bits>(input: [u8], room: Size, dictionary: read Dictiona
   loop {
     spec later = chosen_from<bits>(input, dictionary, table, cursor.run_start, cursor.at)
 
-    invariant cursor.run_start <= input.size, has_passed(table, cursor.at)
     invariant whole.add_up(later, room, gap, cursor.uses_dictionary)
 
     repeat = next_repeat<bits>(input, dictionary, edit table, cursor, is_near: false) else break

@@ -59,13 +59,11 @@ inline fn next_repeat<bits>(
   while at < probes_end {
     spec next_end = stride_end_from(input, at, stride)
 
-    invariant run_start <= at, has_passed(table, at)
     invariant expected == rest<bits>(input, dictionary, table, run_start, at, stride, next_end)
 
     // Misses aren't counted, since it's known where this stride's last one would be.
     stride_end = min(at + stride * misses_per_stride, probes_end)
     while at < stride_end {
-      invariant run_start <= at, has_passed(table, at)
       invariant expected == rest<bits>(input, dictionary, table, run_start, at, stride, stride_end)
 
       if probe<bits>(input, dictionary, edit table, run_start, at, is_near) is some(repeat) {
@@ -103,7 +101,6 @@ inline fn probe<bits>(
   from: Size = if is_near { low_bits } else { latest_with(low_bits, at) }
   if input.load_le32(from) == u32.wrap(word) {
     hit = Hit { at, from }
-    proof repeats.hit_matches(input, hit)
     end = repeats.end_of(input, hit)
     Repeat { start: repeats.start_of(input, hit, run_start), end, distance: at - from }
   } else if dictionary is some(given) and dictionaries.probe(given, word, at) is some(found) {
