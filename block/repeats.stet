@@ -3,7 +3,6 @@
 
 part proofs/repeats
 
-import hint
 import ./format { is_copy, is_copy_with }
 import ./record { max_distance, min_copy_size }
 import ./writer { Repeat }
@@ -31,8 +30,6 @@ pub inline fn start_of(input: [u8], hit: Hit, run_start: Size) -> Size {
     }
   }
 
-  // This keeps the usual case in a straight line, which saves up to 3% of compressing's time.
-  hint.cold_path()
   follow_backward(input, hit, run_start)
 }
 

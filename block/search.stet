@@ -96,14 +96,14 @@ inline fn probe<bits>(
   claim result == repeat_at(input, dictionary, (old table)[slot], run_start, at)
   claim if result is some(repeat) { is_repeat(input, dictionary, run_start, repeat) }
 
-  word = input.load_le64(at)
   low_bits = note<bits>(input, edit table, at)
   from: Size = if is_near { low_bits } else { latest_with(low_bits, at) }
-  if input.load_le32(from) == u32.wrap(word) {
+  if input.load_le32(from) == input.load_le32(at) {
     hit = Hit { at, from }
     end = repeats.end_of(input, hit)
     Repeat { start: repeats.start_of(input, hit, run_start), end, distance: at - from }
-  } else if dictionary is some(given) and dictionaries.probe(given, word, at) is some(found) {
+  } else if dictionary is some(given)
+      and dictionaries.probe(given, input.load_le64(at), at) is some(found) {
     repeats.from_dictionary(given.bytes, found, input, at, run_start)
   } else {
     none
