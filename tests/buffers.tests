@@ -33,7 +33,10 @@ test "a batch of shipments goes into a page, and a refusal gives its worst case"
   expect batch.size == 16_256 and block.size == 1360
   expect decompressed(block, batch.size) == batch.bytes
   for size in [1360, 1361, 16_255, 16_263, 16_264] { expect in_slot(batch, size) == block }
-  expect in_slot(batch, each(1200, 1359)) fails e and e.needed == 16_264 and "{e}" == text
+  for size in [1200, 1359] {
+    expect in_slot(batch, size) fails OutputTooSmall { needed: 16_264 }
+    expect in_slot(batch, size) fails e and "{e}" == text
+  }
 
   dictionary = Dictionary(samples.early_shipments())
   named = in_slot(batch, 1291, dictionary)
